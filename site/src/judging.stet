@@ -1,0 +1,43 @@
+// How good a patch is. The judge sees two colors, and never a recipe.
+import colors { Color }
+
+pub type Score = Int where 0 <= it <= 100
+
+// A difference of 0.02 in Oklab is about the least that people notice, and costs 10 points.
+const points_per_distance = 500.0
+
+// How different two colors look.
+pub fn distance(first: Color, second: Color) -> F64 {
+  (lightness, a, b) = first.to_oklab()
+  (other_lightness, other_a, other_b) = second.to_oklab()
+  (lightness - other_lightness).hypot((a - other_a).hypot(b - other_b))
+}
+
+pub fn score(made: Color, target: Color) -> Score {
+  claim (result == 100) == (made == target)
+
+  if made == target { return 100 }
+  (100.0 - distance(made, target) * points_per_distance).round().to_int_clamped(0, 99)
+}
+
+pub table Verdict | label: Str {
+  perfect         | "A perfect match"
+  invisible       | "You'd never know"
+  close           | "Good from the ground"
+  patchy          | "The seam shows"
+  eyesore         | "An eyesore"
+}
+
+pub table verdict(points: Score) -> Verdict {
+  100     => :perfect
+  90..=99 => :invisible
+  75..=89 => :close
+  50..=74 => :patchy
+  else    => :eyesore
+}
+
+// The mean, rounded down, so that only perfect patches add up to a perfect rainbow.
+pub fn average(scores: [Score]) -> Int? {
+  if scores.is_empty() { return none }
+  scores.sum() / scores.size
+}
