@@ -16,6 +16,7 @@ pub table Pigment | label: Str        | strength: Strength {
   primrose        | "Primrose Yellow" | :weak
   marigold        | "Marigold Yellow" | :strong
   apricot         | "Apricot Orange"  | :weak
+  coral           | "Coral Red"       | :weak
   poppy           | "Poppy Red"       | :strong
   blush           | "Blush Pink"      | :weak
   foxglove        | "Foxglove Pink"   | :strong
@@ -24,6 +25,7 @@ pub table Pigment | label: Str        | strength: Strength {
   thunder         | "Thunder Blue"    | :fierce
   puddle          | "Puddle Blue"     | :weak
   mallard         | "Mallard Green"   | :strong
+  lime            | "Lime Green"      | :mild
 }
 
 type Percent = Int where 1 <= it <= 100
@@ -37,6 +39,7 @@ table reflectances(pigment: Pigment) -> [Percent; 16] {
   :primrose => [10, 10, 11, 14, 28, 60, 82, 88, 90, 90, 90, 90, 90, 90, 90, 90]
   :marigold => [4, 4, 4, 4, 6, 14, 40, 66, 80, 86, 88, 89, 90, 90, 90, 90]
   :apricot  => [14, 14, 14, 15, 16, 18, 22, 30, 48, 72, 84, 88, 90, 90, 90, 90]
+  :coral    => [16, 16, 15, 14, 13, 12, 12, 14, 22, 44, 74, 86, 90, 90, 90, 90]
   :poppy    => [5, 5, 5, 5, 5, 5, 5, 6, 9, 24, 60, 82, 88, 90, 90, 90]
   :blush    => [56, 60, 62, 58, 50, 42, 38, 38, 44, 62, 82, 88, 90, 90, 90, 90]
   :foxglove => [30, 36, 36, 28, 16, 8, 5, 5, 6, 12, 40, 72, 84, 88, 88, 88]
@@ -45,6 +48,7 @@ table reflectances(pigment: Pigment) -> [Percent; 16] {
   :thunder  => [18, 26, 36, 42, 40, 30, 18, 9, 5, 3, 3, 3, 3, 3, 3, 4]
   :puddle   => [56, 66, 76, 80, 80, 76, 66, 52, 38, 27, 21, 19, 19, 20, 22, 25]
   :mallard  => [16, 20, 26, 34, 46, 54, 50, 36, 20, 10, 6, 5, 5, 5, 6, 8]
+  :lime     => [8, 8, 9, 12, 20, 40, 62, 68, 58, 42, 30, 24, 22, 22, 24, 28]
 }
 
 // Absorption is counted in millionths, so that mixing can be done in whole numbers.
