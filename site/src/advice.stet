@@ -1,0 +1,81 @@
+// Works out what went wrong with a recipe.
+import colors { Color }
+import ./bands { shade_of }
+import ./job { Job }
+import ./judging { distance }
+import ./mixing { Recipe, mix }
+import ./pigments { Pigment }
+
+pub fn scoops_of(recipe: [Pigment], pigment: Pigment) -> Int {
+  recipe.count(scoop => scoop == pigment)
+}
+
+// Positive if the pigment is a larger share of `recipe` than of `best`, and negative if it's a
+// smaller one. The shares are multiplied out, so that nothing is rounded.
+fn excess(pigment: Pigment, recipe: Recipe, best: Recipe) -> Int {
+  scoops_of(recipe, pigment) * best.size - scoops_of(best, pigment) * recipe.size
+}
+
+// The pigment whose strength was underestimated. Of those that were poured too freely, it's the one
+// that did the most harm, which may be a single scoop of something fierce.
+pub fn underestimated(job: Job, recipe: Recipe) -> Pigment? {
+  claim if result is some(pigment) {
+    recipe.has(pigment) and excess(pigment, recipe, job.best) > 0
+  } else {
+    every pigment in recipe { excess(pigment, recipe, job.best) <= 0 }
+  }
+
+  overpoured = recipe.filter(pigment => excess(pigment, recipe, job.best) > 0)
+  overpoured.min_by(pigment => distance(mix(cut_back(pigment, recipe, job.best)), job.target))
+}
+
+// The recipe with this pigment at the share that it has in `best`, and the others in the same
+// proportions to each other as before.
+fn cut_back(pigment: Pigment, recipe: Recipe, best: Recipe) -> Recipe {
+  others = recipe.filter(scoop => scoop != pigment)
+  if others.is_empty() { return recipe }
+  wanted = scoops_of(best, pigment)
+  others.flat_map(scoop => List.filled(best.size - wanted, scoop))
+    + List.filled(wanted * others.size, pigment)
+}
+
+// The pigment that fell furthest short of its share.
+pub fn crowded_out(job: Job, recipe: Recipe) -> Pigment? {
+  claim if result is some(pigment) { excess(pigment, recipe, job.best) < 0 }
+
+  short = job.best.filter(pigment => excess(pigment, recipe, job.best) < 0)
+  short.min_by(pigment => excess(pigment, recipe, job.best))
+}
+
+// How a color differs from the target, as in ["darker", "bluer"], with the largest difference
+// first. One that's too small to see is left out.
+pub fn differences(made: Color, target: Color) -> List<Text> {
+  (shade, wanted) = (shade_of(made), shade_of(target))
+  lighter = shade.lightness - wanted.lightness
+  brighter = shade.chroma - wanted.chroma
+  turn = (shade.hue - wanted.hue + 180.0).floor_mod(360.0) - 180.0
+  found: List<(F64, Text)> = [
+    (lighter.abs(), if lighter > 0.0 { "lighter" } else { "darker" }),
+    (brighter.abs(), if brighter > 0.0 { "more vivid" } else { "duller" }),
+    (turn.abs().to_radians() * min(shade.chroma, wanted.chroma), leaning(wanted.hue, turn)),
+  ]
+  found.filter(((size, _)) => size >= least_seen).sorted_by(((size, _)) => -size).map(it => it.1)
+}
+
+const least_seen = 0.015
+
+// Names the next primary color round the hue circle, in the direction of the turn.
+fn leaning(hue: F64, turn: F64) -> Text {
+  primaries: List<(F64, Text)> = [
+    (25.0, "redder"),
+    (100.0, "yellower"),
+    (148.0, "greener"),
+    (255.0, "bluer"),
+    (312.0, "more purple"),
+  ]
+
+  // Looking a little way ahead keeps a green from being called greener.
+  start = hue + 15.0.copysign(turn)
+  next = primaries.min_by(((at, _)) => ((at - start) * turn.sign()).floor_mod(360.0))
+  (next else panic("there are five primaries")).1
+}

@@ -1,0 +1,55 @@
+import ./helpers { green_job, scoops }
+
+test "a strong blue that swamped a weak yellow was underestimated" {
+  recipe = scoops([(3, :primrose), (1, :thunder)])
+  expect underestimated(green_job(), recipe) == :thunder
+  expect crowded_out(green_job(), recipe) == :primrose
+}
+
+test "a weak paint can be underestimated too" {
+  recipe = scoops([(15, :primrose), (1, :thunder)])
+  expect underestimated(green_job(), recipe) == :primrose
+  expect crowded_out(green_job(), recipe) == :thunder
+}
+
+test "the blame goes to the paint that did most harm, and not to the most scoops" {
+  recipe = scoops([(3, :cloud), (7, :primrose), (1, :soot), (1, :thunder)])
+  expect underestimated(green_job(), recipe) == :soot
+}
+
+test "a single paint takes all the blame" {
+  expect underestimated(green_job(), [:cloud, :cloud]) == :cloud
+}
+
+test "nothing is blamed in a larger batch of the best recipe" {
+  recipe = scoops([(1, :thunder), (14, :primrose), (1, :thunder)])
+  expect underestimated(green_job(), recipe) is none and crowded_out(green_job(), recipe) is none
+}
+
+test "every patch that's off color has a paint to blame, and one that it lacked" (
+  first: Pigment,
+  rest: List<Pigment>,
+) {
+  recipe = [first] + rest
+  if green_job().score(recipe) == 100 { return }
+  expect underestimated(green_job(), recipe) is not none
+  expect crowded_out(green_job(), recipe) is not none
+}
+
+fn shade(lightness: F64, chroma: F64, hue: F64) -> Color {
+  colors.oklab(lightness, chroma * hue.to_radians().cos(), chroma * hue.to_radians().sin())
+}
+
+test "differences are named, with the largest first" {
+  green = shade(0.7, 0.12, 146.0)
+  expect differences(green, green).is_empty()
+  expect differences(shade(0.6, 0.09, 146.0), green) == ["darker", "duller"]
+  expect differences(shade(0.72, 0.17, 146.0), green) == ["more vivid", "lighter"]
+  expect differences(shade(0.7, 0.12, 170.0), green) == ["bluer"]
+  expect differences(shade(0.7, 0.12, 120.0), green) == ["yellower"]
+}
+
+test "a hue is followed past the end of the circle" {
+  expect differences(shade(0.6, 0.15, 350.0), shade(0.6, 0.15, 20.0)) == ["more purple"]
+  expect differences(shade(0.6, 0.15, 5.0), shade(0.6, 0.15, 314.0)) == ["redder"]
+}

@@ -1,0 +1,57 @@
+// The foreman's note on a patch, in words.
+import ./advice { crowded_out, differences, scoops_of, underestimated }
+import ./job { Job }
+import ./mixing { Recipe, mix }
+import ./pigments { Pigment }
+
+pub data Note { headline: Text, detail: Text }
+
+pub fn note_on(job: Job, recipe: Recipe) -> Note {
+  culprit = underestimated(job, recipe) else return praise(job, recipe)
+  if job.score(recipe) == 100 {
+    return Note {
+      headline: "A different recipe, and the very same color.",
+      detail: "Nothing was underestimated. The rainbow only cares how it looks.",
+    }
+  }
+
+  Note {
+    headline: "You underestimated {culprit.label}.",
+    detail: "{too_much(job, recipe, culprit)}{too_little(job, recipe)} {outcome(job, recipe)}",
+  }
+}
+
+fn praise(job: Job, recipe: Recipe) -> Note {
+  Note {
+    headline: "Nothing was underestimated.",
+    detail: if recipe.size == job.best.size {
+      "That's the best recipe, scoop for scoop."
+    } else {
+      "That's the best recipe in a bigger batch, which makes the very same color."
+    },
+  }
+}
+
+fn percent(pigment: Pigment, recipe: Recipe) -> Text {
+  "{(scoops_of(recipe, pigment) * 200 + recipe.size) / (2 * recipe.size)}%"
+}
+
+fn too_much(job: Job, recipe: Recipe, culprit: Pigment) -> Text {
+  poured = "It was {percent(culprit, recipe)} of your mix"
+  if not job.best.has(culprit) { return "{poured}, and none was needed." }
+  "{poured}, where {percent(culprit, job.best)} would do."
+}
+
+fn too_little(job: Job, recipe: Recipe) -> Text {
+  short = crowded_out(job, recipe) else return ""
+  had = if recipe.has(short) { percent(short, recipe) } else { "none" }
+  " {short.label} needed {percent(short, job.best)}, and got {had}."
+}
+
+fn outcome(job: Job, recipe: Recipe) -> Text {
+  match differences(mix(recipe), job.target)[..] {
+    [] => "The difference hardly shows."
+    [only] => "The patch came out {only}."
+    [first, second, ..] => "The patch came out {first} and {second}."
+  }
+}
