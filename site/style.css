@@ -40,4 +40,32 @@ main {
 
 #scene { position: absolute; inset: 0; width: 100%; height: 100% }
 
-.bench { min-height: 19rem }
+.bench {
+  display: grid;
+  grid-template-columns: minmax(14rem, 22rem) minmax(36rem, 1fr);
+  gap: 1rem 2rem;
+  width: min(100%, 80rem);
+  min-height: 20rem;
+  margin-inline: auto;
+  padding: 1.1rem 1.5rem;
+}
+
+/* Each thing that can be beside the mat has a heading, a middle and a row of buttons. */
+.panel {
+  display: grid;
+  grid-template: auto 1fr auto / minmax(0, 1fr);
+  align-items: center;
+  gap: 0.5rem;
+
+  > header { display: flex; flex-wrap: wrap; align-items: baseline; gap: 0 1rem }
+  > footer { display: flex; flex-wrap: wrap; align-items: center; justify-content: end; gap: 0.5rem }
+  > :is(header, footer) p { margin: 0; color: var(--muted-foreground) }
+  > footer p { margin-right: auto }
+  h2 { margin: 0; font-size: 1.45rem; outline: none }
+}
+
+@media (width < 56rem) {
+  main { grid-template-rows: minmax(max(15rem, 42vw), 1fr) auto }
+  .outdoors > header { padding: 0.6rem 0.9rem }
+  .bench { grid-template-columns: minmax(0, 1fr); gap: 0.75rem; padding: 0.75rem }
+}

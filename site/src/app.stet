@@ -1,3 +1,5 @@
+import ./bench/mat { Mat }
+import ./bench/order { Order }
 import ./game
 import ./rules/storm { name_of }
 import ./scene/scene { Scene }
@@ -13,6 +15,9 @@ view Page() {
         </hgroup>
       </header>
     </div>
-    <div class="bench"></div>
+    <div class="bench">
+      <Mat/>
+      <Order/>
+    </div>
   </main>
 }

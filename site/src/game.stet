@@ -1,5 +1,6 @@
 // The state of the game.
 import router
+import ./rules/pigments { Pigment }
 import ./rules/shift { Shift }
 import ./rules/storm { StormNumber, jobs_after }
 
@@ -13,3 +14,9 @@ fn todays_storm() -> StormNumber {
   local_ms = Clock.now().ms() + Window.utc_offset_minutes() * 60_000
   StormNumber.of(local_ms / 24h.ms()) else 1
 }
+
+pub fn pour(pigment: Pigment) { @shift.pour(pigment) }
+
+pub fn take_back(pigment: Pigment) { @shift.take_back(pigment) }
+
+pub fn empty_bucket() { @shift.empty_bucket() }

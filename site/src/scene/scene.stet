@@ -1,6 +1,7 @@
 // The big picture, which is drawn afresh in every frame.
 import browser
 import ../game
+import ../motion { Ticker }
 import ../pen { Pen, start_frame }
 import ./land { draw_land }
 import ./rainbow { Stripe, draw_rainbow }
@@ -18,9 +19,10 @@ pub view Scene() {
 
 fn animate(canvas: HTMLCanvasElement) {
   pen = canvas.get_context("2d") else return
+  var ticker = Ticker()
   loop {
-    now = await Window.next_frame()
-    stage = set_stage(pen, start_frame(pen), now / 1000.0, 0.0)
+    ticker.tick(await Window.next_frame())
+    stage = set_stage(pen, start_frame(pen), ticker.seconds, 0.0)
     draw_sky(pen, stage)
     draw_rain(pen, stage)
     draw_rainbow(pen, stage, stripes())

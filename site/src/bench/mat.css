@@ -1,0 +1,14 @@
+figure { position: relative; min-height: 8.5rem; margin: 0; border-radius: 1rem; overflow: hidden }
+
+canvas { position: absolute; inset: 0; width: 100%; height: 100% }
+
+figcaption {
+  position: absolute;
+  inset: 0.8rem auto auto 1rem;
+  width: min-content;
+  margin: 0;
+  color: #10131f;
+  font: 700 1.3rem/1.1 var(--font-heading);
+}
+
+.is-dark figcaption { color: white }

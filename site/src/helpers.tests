@@ -1,0 +1,25 @@
+// Steps for the page's tests. Storm 1 starts with a green, #59c37f, which is made from three scoops
+// of Puddle Blue and one of Lime Green.
+import test_tabs { BrowserTab, open_blank_tab, wait }
+
+// Nothing moves in this tab, and it draws few frames, so the tests are quick and exact.
+pub fn open_still(address: Str = "/?storm=1") -> BrowserTab {
+  tab = open_blank_tab()
+  tab.set_reduced_motion(true)
+  tab.set_frame_rate(4)
+  tab.visit(address)
+  tab
+}
+
+pub fn pour(tab: BrowserTab, paint: Str, scoops: Int = 1) {
+  for _ in 0..scoops { tab.click("Pour {paint}") }
+}
+
+// A canvas's color, at fractions of its width and height.
+pub fn color_in(tab: BrowserTab, canvas: Str, across: F64, down: F64) -> Text {
+  box = tab.bounding_box(canvas)
+  color = tab.color_at(canvas, box.width * across, box.height * down)
+  "#{color.r.hex(2)}{color.g.hex(2)}{color.b.hex(2)}"
+}
+
+pub fn wait_for_a_frame() { wait(300ms) }
