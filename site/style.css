@@ -61,6 +61,7 @@ main {
   > footer { display: flex; flex-wrap: wrap; align-items: center; justify-content: end; gap: 0.5rem }
   > :is(header, footer) p { margin: 0; color: var(--muted-foreground) }
   > footer p { margin-right: auto }
+  > footer button { min-height: 2.6rem; padding-inline: 1rem; font-size: 1rem; font-weight: 600 }
   h2 { margin: 0; font-size: 1.45rem; outline: none }
 }
 

@@ -1,5 +1,6 @@
 import ./bench/mat { Mat }
 import ./bench/order { Order }
+import ./bench/report { Report }
 import ./game
 import ./rules/storm { name_of }
 import ./scene/scene { Scene }
@@ -17,7 +18,7 @@ view Page() {
     </div>
     <div class="bench">
       <Mat/>
-      <Order/>
+      if game.phase == :reviewing { <Report/> } else { <Order/> }
     </div>
   </main>
 }

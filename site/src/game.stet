@@ -1,11 +1,26 @@
 // The state of the game.
 import router
+import ./motion
 import ./rules/pigments { Pigment }
 import ./rules/shift { Shift }
 import ./rules/storm { StormNumber, jobs_after }
 
+// What happens to each job, in order.
+pub type Phase = pouring | stirring | painting | reviewing
+
+// How long the stirring takes, and then the painting.
+const step_time = 1.4s
+
 pub var storm: StormNumber = storm_in_address() else todays_storm()
 pub var shift = Shift(jobs_after(@storm))
+pub var phase = Phase.pouring
+var phase_began = Clock.now()
+
+pub live can_pour = @phase == :pouring
+pub live is_revealing = @phase == :stirring or @phase == :painting
+
+// A score is held back until its patch is up.
+pub live scores = @shift.scores()[..if @is_revealing { @shift.at } else { @shift.patches.size }]
 
 fn storm_in_address() -> StormNumber? { StormNumber.of(try (try router.query("storm")).to_int()) }
 
@@ -15,8 +30,49 @@ fn todays_storm() -> StormNumber {
   StormNumber.of(local_ms / 24h.ms()) else 1
 }
 
-pub fn pour(pigment: Pigment) { @shift.pour(pigment) }
+fn enter(next: Phase) {
+  @phase = next
+  @phase_began = Clock.now()
+}
 
-pub fn take_back(pigment: Pigment) { @shift.take_back(pigment) }
+// How far a phase has got, from 0 before it begins to 1 once it's over.
+pub fn progress(of: Phase) -> F64 {
+  if @phase != of {
+    return if Int(@phase) < Int(of) { 0.0 } else { 1.0 }
+  }
 
-pub fn empty_bucket() { @shift.empty_bucket() }
+  (F64((Clock.now() - @phase_began).ms()) / F64(step_time.ms())).clamp(0.0, 1.0)
+}
+
+pub fn pour(pigment: Pigment) {
+  if @can_pour { @shift.pour(pigment) }
+}
+
+pub fn take_back(pigment: Pigment) {
+  if @can_pour { @shift.take_back(pigment) }
+}
+
+pub fn empty_bucket() {
+  if @can_pour { @shift.empty_bucket() }
+}
+
+// The recipe is final from the first line. The rest is for show.
+pub action commit() {
+  skip if running
+
+  if not @shift.commit() { return }
+  if not motion.is_reduced() {
+    enter(:stirring)
+    await sleep(step_time)
+    enter(:painting)
+    await sleep(step_time)
+  }
+
+  enter(:reviewing)
+}
+
+pub fn move_on() {
+  if @phase != :reviewing or @shift.is_finished() { return }
+  @shift.next_job()
+  enter(:pouring)
+}

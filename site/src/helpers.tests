@@ -1,6 +1,6 @@
 // Steps for the page's tests. Storm 1 starts with a green, #59c37f, which is made from three scoops
 // of Puddle Blue and one of Lime Green.
-import test_tabs { BrowserTab, open_blank_tab, wait }
+import test_tabs { BrowserTab, css, open_blank_tab, wait }
 
 // Nothing moves in this tab, and it draws few frames, so the tests are quick and exact.
 pub fn open_still(address: Str = "/?storm=1") -> BrowserTab {
@@ -23,3 +23,13 @@ pub fn color_in(tab: BrowserTab, canvas: Str, across: F64, down: F64) -> Text {
 }
 
 pub fn wait_for_a_frame() { wait(300ms) }
+
+// The middle of the bucket, which stands toward the mat's right.
+pub fn bucket_color(tab: BrowserTab) -> Text { color_in(tab, css("#mat"), 0.64, 0.5) }
+
+// The scene's color at a point in its own coordinates, which are in scene/stage.stet.
+pub fn scene_color(tab: BrowserTab, x: F64, y: F64) -> Text {
+  box = tab.bounding_box(css("#scene"))
+  scale = min(box.width / 860.0, box.height / 480.0)
+  color_in(tab, css("#scene"), 0.5 + x * scale / box.width, 1.0 + y * scale / box.height)
+}

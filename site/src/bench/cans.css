@@ -20,7 +20,8 @@ li { flex: 0 1 7.75rem; min-width: 0; margin: 0; display: grid; grid-template: 1
   line-height: 1.25;
   touch-action: manipulation;
 
-  svg { width: min(100%, 5.75rem); height: auto; transition: rotate 120ms, translate 120ms }
+  svg { width: min(100%, 6.25rem); height: auto; transition: rotate 120ms, translate 120ms }
+  &[aria-disabled=true] { opacity: 1; color: var(--muted-foreground) }
   &:hover svg { translate: 0 -3px }
   &:active svg { rotate: -14deg }
   .name { font-size: 0.92rem; font-weight: 600; white-space: normal }

@@ -23,7 +23,7 @@ view Can(pigment: Pigment) {
       class="plain can"
       aria-label="Pour {pigment.label}"
       aria-describedby="strength-{pigment.name}"
-      aria-disabled={@is_full}
+      aria-disabled={@is_full or not game.can_pour}
       on.click={game.pour(pigment)}
     >
       <Tin pigment={pigment}/>
@@ -34,7 +34,7 @@ view Can(pigment: Pigment) {
       <button
         class="ghost icon small"
         aria-label="Take back {pigment.label}"
-        aria-disabled={@scoops == 0}
+        aria-disabled={@scoops == 0 or not game.can_pour}
         on.click={game.take_back(pigment)}
       >
         <Icon name={icons.minus}/>

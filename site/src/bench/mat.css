@@ -5,7 +5,7 @@ canvas { position: absolute; inset: 0; width: 100%; height: 100% }
 figcaption {
   position: absolute;
   inset: 0.8rem auto auto 1rem;
-  width: min-content;
+  width: 5.6rem;
   margin: 0;
   color: #10131f;
   font: 700 1.3rem/1.1 var(--font-heading);

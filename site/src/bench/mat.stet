@@ -4,20 +4,23 @@ import ../game
 import ../motion { Ticker }
 import ../pen { Pen, block, start_frame }
 import ../rules/bands { shade_of }
-import ./bucket { bucket_radius, draw_bucket }
+import ./bucket { bucket_radius, draw_stirring, draw_unstirred }
 
 pub view Mat() {
   live job = game.shift.job()
   live scoops = game.shift.bucket.size.with_noun("scoop", "scoops")
+  live state = if game.shift.is_committed() { "stirred" } else { "not stirred" }
 
   <figure class.is-dark={shade_of(@job.target).lightness < 0.6}>
     <canvas
       id="mat"
       role="img"
-      aria-label="A bucket with {@scoops}, on a mat of the {@job.band.name} to match"
+      aria-label="A bucket with {@scoops}, {@state}, on the {@job.band.name} to match"
       on.mount={await animate(element)}
     ></canvas>
-    <figcaption>"Match this {@job.band.name}"</figcaption>
+    <figcaption>
+      if game.phase == :pouring { "Match this {@job.band.name}" } else { "Your mix on the target" }
+    </figcaption>
   </figure>
 }
 
@@ -38,5 +41,9 @@ fn draw(pen: Pen, landed: F64) {
   radius = min(size.y * 0.4, size.x * 0.29)
   pen.translate(size.x - radius * 1.25, size.y / 2.0)
   pen.scale(radius / bucket_radius, radius / bucket_radius)
-  draw_bucket(pen, game.shift.bucket, landed)
+  if game.shift.stirred() is some(mixed) {
+    draw_stirring(pen, game.shift.bucket, mixed, game.progress(:stirring))
+  } else {
+    draw_unstirred(pen, game.shift.bucket, landed)
+  }
 }

@@ -6,10 +6,11 @@ import ./cans { Cans }
 
 pub view Order() {
   live shift = game.shift
+  live is_idle = @shift.bucket.is_empty() or game.is_revealing
 
   <section class="panel">
     <header>
-      <h2>"Gap {@shift.at + 1} of {@shift.jobs.size}"</h2>
+      <h2 tabindex="-1" autofocus={@shift.at > 0}>"Gap {@shift.at + 1} of {@shift.jobs.size}"</h2>
       <p>
         if @shift.at == 0 {
           "Pour scoops to make the missing color. Strong paints swamp weak ones!"
@@ -20,15 +21,20 @@ pub view Order() {
     </header>
     <Cans/>
     <footer>
-      <p id="level">
-        if @shift.bucket.size == bucket_size {
+      <p role="status">
+        if game.is_revealing {
+          if game.phase == :stirring { "Stirring…" } else { "Up it goes…" }
+        } else if @shift.bucket.is_empty() {
+          "No stirring until you commit."
+        } else if @shift.bucket.size == bucket_size {
           "The bucket is full."
         } else {
           "{@shift.bucket.size} of {bucket_size} scoops"
         }
       </p>
-      <button class="ghost" aria-disabled={@shift.bucket.is_empty()} on.click={game.empty_bucket()}>
-        "Empty"
+      <button class="ghost" aria-disabled={@is_idle} on.click={game.empty_bucket()}>"Empty"</button>
+      <button class="primary" aria-disabled={@is_idle} on.click={game.commit()}>
+        "Commit and stir"
       </button>
     </footer>
   </section>

@@ -16,7 +16,7 @@ pub fn note_on(job: Job, recipe: Recipe) -> Note {
   }
 
   Note {
-    headline: "You underestimated {culprit.label}.",
+    headline: "You underestimated {culprit.label}'s strength.",
     detail: "{too_much(job, recipe, culprit)}{too_little(job, recipe)} {outcome(job, recipe)}",
   }
 }

@@ -2,7 +2,7 @@ import ./helpers { green_job, scoops }
 
 test "the note gives the share that was poured, and the share that was wanted" {
   note = note_on(green_job(), scoops([(1, :primrose), (2, :thunder)]))
-  expect note.headline == "You underestimated Thunder Blue."
+  expect note.headline == "You underestimated Thunder Blue's strength."
   expect note.detail
     == "It was 67% of your mix, where 13% would do. "
       + "Primrose Yellow needed 88%, and got 33%. The patch came out bluer and darker."
@@ -10,7 +10,7 @@ test "the note gives the share that was poured, and the share that was wanted" {
 
 test "the note says when a paint didn't belong, or was left out" {
   note = note_on(green_job(), scoops([(1, :soot), (7, :primrose)]))
-  expect note.headline == "You underestimated Soot Black."
+  expect note.headline == "You underestimated Soot Black's strength."
   expect note.detail.starts_with(
     "It was 13% of your mix, and none was needed. Thunder Blue needed 13%, and got none."
   )

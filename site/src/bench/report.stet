@@ -1,0 +1,52 @@
+// How a patch did, beside the best recipe.
+import icons { Icon }
+import ../game
+import ../rules/advice { scoops_of }
+import ../rules/judging { verdict }
+import ../rules/mixing { Recipe, can_color, mix }
+import ../rules/note { note_on }
+import ../rules/pigments { Pigment }
+
+pub view Report() {
+  job = game.shift.job()
+  patch = game.shift.patches.get(game.shift.at) else return
+  score = job.score(patch)
+  note = note_on(job, patch)
+
+  <section class="panel">
+    <header>
+      <h2 tabindex="-1" autofocus>"{score}% · {verdict(score).label}"</h2>
+    </header>
+    <div class="findings">
+      <div class="recipes">
+        <RecipeCard id="yours" title="Your patch" recipe={patch} cans={job.cans}/>
+        <RecipeCard id="best" title="Best recipe" recipe={job.best} cans={job.cans}/>
+      </div>
+      <aside class="note" aria-label="The foreman's note">
+        <h3>{note.headline}</h3>
+        <p>{note.detail}</p>
+      </aside>
+    </div>
+    <footer>
+      <button class="primary" on.click={game.move_on()}>
+        "Next gap" <Icon name={icons.arrow_right}/>
+      </button>
+    </footer>
+  </section>
+}
+
+// Every bar has the same length, so that two recipes' proportions can be compared.
+view RecipeCard(title: Str, recipe: Recipe, cans: List<Pigment>, ...div) {
+  used = cans.filter(can => recipe.has(can))
+
+  <div class="recipe" ...>
+    <div class="swatch" style.background-color="{mix(recipe)}"></div>
+    <h3>{title}</h3>
+    <div class="bar" aria-hidden="true">
+      for i, scoop in recipe.sorted_by(scoop => Int(scoop)) key i {
+        <span style.background-color="{can_color(scoop)}"></span>
+      }
+    </div>
+    <p>{used.map(can => "{scoops_of(recipe, can)} {can.label}").join(" + ")}</p>
+  </div>
+}
