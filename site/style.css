@@ -38,8 +38,6 @@ main {
   hgroup p { color: inherit; font-size: 0.9rem }
 }
 
-#scene { position: absolute; inset: 0; width: 100%; height: 100% }
-
 .bench {
   display: grid;
   grid-template-columns: minmax(14rem, 22rem) minmax(36rem, 1fr);

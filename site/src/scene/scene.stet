@@ -2,12 +2,18 @@
 import browser
 import ../game
 import ../motion { Ticker }
-import ../pen { Pen, start_frame }
-import ../rules/mixing { mix }
+import ../pen { Pen, Point, between, eased, start_frame }
+import ../rules/judging { verdict }
+import ../rules/mixing { can_color, mix }
+import ./crew { draw_crew }
+import ./crowd { draw_crowd, remark }
 import ./land { draw_land }
-import ./rainbow { Stripe, draw_rainbow }
+import ./rainbow { Stripe, draw_rainbow, point_in_gap }
 import ./sky { draw_rain, draw_sky }
-import ./stage { set_stage }
+import ./stage { Stage, set_stage }
+
+// What the village is reacting to, if anything.
+live opinion = game.scores.get(game.shift.at).map(score => verdict(score))
 
 pub view Scene() {
   <canvas
@@ -16,21 +22,36 @@ pub view Scene() {
     aria-label="A rainbow over a village, with {game.scores.size} of its 7 gaps patched"
     on.mount={await animate(element)}
   ></canvas>
+  if @opinion is some(given) {
+    <p class="remark">{remark(given, game.storm + game.shift.at)}</p>
+  }
 }
 
 fn animate(canvas: HTMLCanvasElement) {
   pen = canvas.get_context("2d") else return
-  var ticker = Ticker(), sunshine = 0.0
+  var ticker = Ticker(), sunshine = 0.0, roller = crew.parked
   loop {
     ticker.tick(await Window.next_frame())
     sunshine = ticker.approach(sunshine, wanted_sunshine(), 1.2)
-    stage = set_stage(pen, start_frame(pen), ticker.seconds, sunshine)
-    draw_sky(pen, stage)
-    draw_rain(pen, stage)
-    draw_rainbow(pen, stage, stripes())
-    draw_land(pen, stage)
+    goal = wanted_roller()
+    speed = if game.phase == :painting { 30.0 } else { 3.5 }
+    roller.x = ticker.approach(roller.x, goal.x, speed)
+    roller.y = ticker.approach(roller.y, goal.y, speed)
+    draw(pen, set_stage(pen, start_frame(pen), ticker.seconds, sunshine), roller)
   }
 }
+
+fn draw(pen: Pen, stage: Stage, roller: Point) {
+  draw_sky(pen, stage)
+  draw_rain(pen, stage)
+  draw_rainbow(pen, stage, stripes())
+  draw_land(pen, stage)
+  paint = if game.progress(:stirring) == 1.0 { game.shift.stirred() } else { none }
+  draw_crew(pen, roller, paint, game.shift.job().cans.map(can_color))
+  draw_crowd(pen, stage, @opinion)
+}
+
+fn covered() -> F64 { eased(game.progress(:painting)) }
 
 fn stripes() -> List<Stripe> {
   shift = game.shift
@@ -38,10 +59,15 @@ fn stripes() -> List<Stripe> {
     band: shift.jobs[i].band,
     color: shift.jobs[i].target,
     patch: shift.patches.get(i).map(patch => mix(patch)),
-    covered: if i == shift.at { game.progress(:painting) } else { 1.0 },
-    is_next: i == shift.at and game.progress(:painting) == 0.0,
+    covered: if i == shift.at { covered() } else { 1.0 },
+    is_next: i == shift.at and covered() == 0.0,
   })
 }
 
 // Each patch lets a little more sun through.
 fn wanted_sunshine() -> F64 { F64(game.scores.size) / F64(game.shift.jobs.size) }
+
+// The painter waits at the left of the gap, rolls across it, and ends up clear of the patch.
+fn wanted_roller() -> Point {
+  point_in_gap(game.shift.job().band, between(-0.14, 1.2, covered()))
+}

@@ -3,7 +3,7 @@
 import browser
 import ../pen { Pen, Point }
 
-// style.css uses these two to place things over the scene.
+// scene.css uses these two to place things over the scene.
 const least_width = 860.0
 const least_height = 480.0
 

@@ -1,0 +1,23 @@
+import test_tabs { css }
+import ../helpers { open_still, pour, scene_color, wait_for_a_frame }
+
+with test_tabs
+
+test "each band is drawn in its target's color, with red outermost" {
+  tab = open_still()
+  wait_for_a_frame()
+  angle = 66.0.to_radians()
+  radii = [396.5, 369.5, 342.5, 315.5, 288.5, 261.5, 234.5]
+  expect radii.map(radius => scene_color(tab, radius * angle.sin(), -40.0 - radius * angle.cos()))
+    == ["#e35861", "#ffae6e", "#ffdb7b", "#59c37f", "#369cc7", "#4156a0", "#8b47bf"]
+}
+
+test "the village has its say on each patch, and then waits for the next" {
+  tab = open_still()
+  expect tab.count(css(".remark")) == 0
+  pour(tab, "Lime Green")
+  tab.click("Commit and stir")
+  expect tab.texts(css(".remark")) == ["Well, it's a color."]
+  tab.click("Next gap")
+  expect tab.count(css(".remark")) == 0
+}
