@@ -1,4 +1,9 @@
-.findings { display: grid; grid-template-columns: 1.15fr 1fr; align-items: center; gap: 1rem 1.75rem }
+.findings {
+  display: grid;
+  grid-template-columns: 1.5fr 1.4fr 1fr;
+  align-items: center;
+  gap: 0.75rem 1.5rem;
+}
 
 h3 { margin: 0; font: 700 0.95rem/1.25 var(--font-sans) }
 p { margin: 0; font-size: 0.875rem; line-height: 1.35 }
@@ -34,6 +39,6 @@ p { margin: 0; font-size: 0.875rem; line-height: 1.35 }
   h3 { margin-bottom: 0.35rem; font: italic 700 1.1rem/1.2 var(--font-heading) }
 }
 
-@media (width < 40rem) {
+@media (width < 44rem) {
   .findings { grid-template-columns: minmax(0, 1fr) }
 }

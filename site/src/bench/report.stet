@@ -6,6 +6,7 @@ import ../rules/judging { verdict }
 import ../rules/mixing { Recipe, can_color, mix }
 import ../rules/note { note_on }
 import ../rules/pigments { Pigment }
+import ./spectrum { Spectrum }
 
 pub view Report() {
   job = game.shift.job()
@@ -26,6 +27,7 @@ pub view Report() {
         <h3>{note.headline}</h3>
         <p>{note.detail}</p>
       </aside>
+      <Spectrum mixed={patch} target={job.best}/>
     </div>
     <footer>
       <button class="primary" on.click={game.move_on()}>

@@ -68,3 +68,15 @@ test "nothing can be changed, or committed again, while the paint is stirred and
   tab.click("Next gap")
   expect tab.is_visible("Gap 2 of 7")
 }
+
+test "the chart has the patch's spectrum, under a line for the target's" {
+  tab = open_still()
+  pour(tab, "Lime Green")
+  tab.click("Commit and stir")
+  patch = "0,92 10,92 20,91 30,88 40,80 50,60 60,38 70,32 "
+    + "80,42 90,58 100,70 110,76 120,78 130,78 140,76 150,72"
+  target = "0,84 10,84 20,82 30,77 40,66 50,47 60,36 70,43 "
+    + "80,56 90,69 100,76 110,79 120,80 130,79 140,77 150,74"
+  expect tab.attribute(css(".spectrum polygon"), "points") == "0,100 {patch} 150,100"
+  expect tab.attribute(css(".spectrum polyline"), "points") == target
+}
