@@ -1,6 +1,7 @@
 import ./bench/mat { Mat }
 import ./bench/order { Order }
 import ./bench/report { Report }
+import ./bench/tinker { Tinker }
 import ./game
 import ./rules/storm { name_of }
 import ./scene/scene { Scene }
@@ -18,7 +19,11 @@ view Page() {
     </div>
     <div class="bench">
       <Mat/>
-      if game.phase == :reviewing { <Report/> } else { <Order/> }
+      match game.phase {
+        :pouring | :stirring | :painting => <Order/>
+        :reviewing => <Report/>
+        :tinkering => <Tinker/>
+      }
     </div>
   </main>
 }

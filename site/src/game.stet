@@ -6,7 +6,7 @@ import ./rules/shift { Shift }
 import ./rules/storm { StormNumber, jobs_after }
 
 // What happens to each job, in order.
-pub type Phase = pouring | stirring | painting | reviewing
+pub type Phase = pouring | stirring | painting | reviewing | tinkering
 
 // How long the stirring takes, and then the painting.
 const step_time = 1.4s
@@ -16,8 +16,9 @@ pub var shift = Shift(jobs_after(@storm))
 pub var phase = Phase.pouring
 var phase_began = Clock.now()
 
-pub live can_pour = @phase == :pouring
+pub live can_pour = @phase == :pouring or @phase == :tinkering
 pub live is_revealing = @phase == :stirring or @phase == :painting
+pub live is_patch_up = @shift.is_committed() and not @is_revealing
 
 // A score is held back until its patch is up.
 pub live scores = @shift.scores()[..if @is_revealing { @shift.at } else { @shift.patches.size }]
@@ -71,8 +72,19 @@ pub action commit() {
   enter(:reviewing)
 }
 
+// Once the patch is up, its bucket can be played with.
+pub fn tinker() {
+  if @phase == :reviewing { enter(:tinkering) }
+}
+
+pub fn review(index: Int) {
+  if not @is_patch_up { return }
+  @shift.revisit(index)
+  enter(:reviewing)
+}
+
 pub fn move_on() {
-  if @phase != :reviewing or @shift.is_finished() { return }
+  if not @is_patch_up or @shift.is_finished() { return }
   @shift.next_job()
   enter(:pouring)
 }

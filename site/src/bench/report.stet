@@ -30,11 +30,16 @@ pub view Report() {
       <Spectrum mixed={patch} target={job.best}/>
     </div>
     <footer>
-      <button class="primary" on.click={game.move_on()}>
-        "Next gap" <Icon name={icons.arrow_right}/>
-      </button>
+      <button on.click={game.tinker()}>"Tinker with it"</button>
+      <MoveOn/>
     </footer>
   </section>
+}
+
+pub view MoveOn() {
+  <button class="primary" on.click={game.move_on()}>
+    "Next gap" <Icon name={icons.arrow_right}/>
+  </button>
 }
 
 // Every bar has the same length, so that two recipes' proportions can be compared.

@@ -105,11 +105,12 @@ pub fn Shift.next_job(edit self) {
   @at += 1
 }
 
-// Puts an earlier job back on the bench, once they're all done.
+// Puts a patch's recipe back in the bucket. An earlier job has to wait until they're all done.
 pub fn Shift.revisit(edit self, index: Int) {
   claim @patches == old @patches
 
-  if not @is_finished() or not 0 <= index < @jobs.size { return }
-  @bucket = @patches[index]
+  patch = @patches.get(index) else return
+  if index != @at and not @is_finished() { return }
+  @bucket = patch
   @at = index
 }

@@ -1,5 +1,6 @@
 // The big picture, which is drawn afresh in every frame.
 import browser
+import colors { Color }
 import ../game
 import ../motion { Ticker }
 import ../pen { Pen, Point, between, eased, start_frame }
@@ -46,9 +47,13 @@ fn draw(pen: Pen, stage: Stage, roller: Point) {
   draw_rain(pen, stage)
   draw_rainbow(pen, stage, stripes())
   draw_land(pen, stage)
-  paint = if game.progress(:stirring) == 1.0 { game.shift.stirred() } else { none }
-  draw_crew(pen, roller, paint, game.shift.job().cans.map(can_color))
+  draw_crew(pen, roller, paint_on_roller(), game.shift.job().cans.map(can_color))
   draw_crowd(pen, stage, @opinion)
+}
+
+fn paint_on_roller() -> Color? {
+  if game.progress(:stirring) < 1.0 { return none }
+  mix(try game.shift.patches.get(game.shift.at))
 }
 
 fn covered() -> F64 { eased(game.progress(:painting)) }

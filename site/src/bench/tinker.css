@@ -1,0 +1,7 @@
+.trial { display: grid; grid-template-columns: 2.9fr 1fr; align-items: center; gap: 0.75rem 1.5rem }
+
+strong { color: var(--ink); font-size: 1.3rem }
+
+@media (width < 44rem) {
+  .trial { grid-template-columns: minmax(0, 1fr) }
+}
