@@ -63,6 +63,9 @@ main {
   h2 { margin: 0; font-size: 1.45rem; outline: none }
 }
 
+/* In their usual corner, toasts would cover the bench's buttons. */
+.toasts { --toasts-inset: 4.5rem 1rem auto auto }
+
 @media (width < 56rem) {
   main { grid-template-rows: minmax(max(15rem, 42vw), 1fr) auto }
   .outdoors > header { padding: 0.6rem 0.9rem }

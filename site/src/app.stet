@@ -1,6 +1,8 @@
+import widgets/toasts
 import ./bench/mat { Mat }
 import ./bench/order { Order }
 import ./bench/report { Report }
+import ./bench/summary { Summary }
 import ./bench/tinker { Tinker }
 import ./game
 import ./rules/storm { name_of }
@@ -17,13 +19,19 @@ view Page() {
         </hgroup>
       </header>
     </div>
-    <div class="bench">
-      <Mat/>
-      match game.phase {
-        :pouring | :stirring | :painting => <Order/>
-        :reviewing => <Report/>
-        :tinkering => <Tinker/>
-      }
-    </div>
+    <Bench/>
+    <toasts.ToastList/>
   </main>
+}
+
+view Bench() {
+  <div class="bench">
+    if game.phase != :finished { <Mat/> }
+    match game.phase {
+      :pouring | :stirring | :painting => <Order/>
+      :reviewing => <Report/>
+      :tinkering => <Tinker/>
+      :finished => <Summary/>
+    }
+  </div>
 }

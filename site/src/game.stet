@@ -1,17 +1,17 @@
 // The state of the game.
-import router
+import ./address
 import ./motion
 import ./rules/pigments { Pigment }
 import ./rules/shift { Shift }
 import ./rules/storm { StormNumber, jobs_after }
 
-// What happens to each job, in order.
-pub type Phase = pouring | stirring | painting | reviewing | tinkering
+// What happens to each job, in order, and then the end of the day.
+pub type Phase = pouring | stirring | painting | reviewing | tinkering | finished
 
 // How long the stirring takes, and then the painting.
 const step_time = 1.4s
 
-pub var storm: StormNumber = storm_in_address() else todays_storm()
+pub var storm = address.storm
 pub var shift = Shift(jobs_after(@storm))
 pub var phase = Phase.pouring
 var phase_began = Clock.now()
@@ -23,12 +23,17 @@ pub live is_patch_up = @shift.is_committed() and not @is_revealing
 // A score is held back until its patch is up.
 pub live scores = @shift.scores()[..if @is_revealing { @shift.at } else { @shift.patches.size }]
 
-fn storm_in_address() -> StormNumber? { StormNumber.of(try (try router.query("storm")).to_int()) }
+task follow_address {
+  restart on address.storm
 
-// Each day's storm is numbered by the days since 1970, on the player's own calendar.
-fn todays_storm() -> StormNumber {
-  local_ms = Clock.now().ms() + Window.utc_offset_minutes() * 60_000
-  StormNumber.of(local_ms / 24h.ms()) else 1
+  if @storm != address.storm { start(address.storm) }
+}
+
+fn start(number: StormNumber) {
+  commit.stop()
+  @storm = number
+  @shift = Shift(jobs_after(number))
+  enter(:pouring)
 }
 
 fn enter(next: Phase) {
@@ -84,7 +89,7 @@ pub fn review(index: Int) {
 }
 
 pub fn move_on() {
-  if not @is_patch_up or @shift.is_finished() { return }
+  if not @is_patch_up { return }
   @shift.next_job()
-  enter(:pouring)
+  enter(if @shift.is_finished() { :finished } else { :pouring })
 }

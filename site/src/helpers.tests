@@ -33,3 +33,18 @@ pub fn scene_color(tab: BrowserTab, x: F64, y: F64) -> Text {
   scale = min(box.width / 860.0, box.height / 480.0)
   color_in(tab, css("#scene"), 0.5 + x * scale / box.width, 1.0 + y * scale / box.height)
 }
+
+// One scoop of each of these patches storm 1's gaps in turn, and scores 66, 86, 40, 36, 77, 63
+// and 62.
+pub const lazy_choices: List<Text> = [
+  "Lime Green", "Apricot Orange", "Plum Purple", "Foxglove Pink", "Thunder Blue", "Primrose Yellow",
+  "Mallard Green",
+]
+
+pub fn patch_lazily(tab: BrowserTab, gaps: Int) {
+  for i, paint in lazy_choices[..gaps] {
+    pour(tab, paint)
+    tab.click("Commit and stir")
+    tab.click(if i == 6 { "See the rainbow" } else { "Next gap" })
+  }
+}

@@ -18,6 +18,7 @@ p { margin: 0; font-size: 0.875rem; line-height: 1.35 }
   min-height: 5.25rem;
 
   h3 { padding-top: 0.3rem }
+  p span { white-space: nowrap }
   .swatch { grid-row: span 3; border-radius: 0.6rem 0.6rem 0 0 }
   &:last-child .swatch { border-radius: 0 0 0.6rem 0.6rem }
 }

@@ -2,7 +2,7 @@
 import icons { Icon }
 import ../game
 import ../rules/advice { scoops_of }
-import ../rules/judging { verdict }
+import ../rules/judging { average, verdict }
 import ../rules/mixing { Recipe, can_color, mix }
 import ../rules/note { note_on }
 import ../rules/pigments { Pigment }
@@ -17,6 +17,9 @@ pub view Report() {
   <section class="panel">
     <header>
       <h2 tabindex="-1" autofocus>"{score}% · {verdict(score).label}"</h2>
+      if game.scores.size > 1 and average(game.scores) is some(so_far) {
+        <p>"Your average is {so_far}%."</p>
+      }
     </header>
     <div class="findings">
       <div class="recipes">
@@ -38,7 +41,8 @@ pub view Report() {
 
 pub view MoveOn() {
   <button class="primary" on.click={game.move_on()}>
-    "Next gap" <Icon name={icons.arrow_right}/>
+    if game.shift.is_finished() { "See the rainbow" } else { "Next gap" }
+    <Icon name={icons.arrow_right}/>
   </button>
 }
 
@@ -54,6 +58,11 @@ view RecipeCard(title: Str, recipe: Recipe, cans: List<Pigment>, ...div) {
         <span style.background-color="{can_color(scoop)}"></span>
       }
     </div>
-    <p>{used.map(can => "{scoops_of(recipe, can)} {can.label}").join(" + ")}</p>
+    <p>
+      for i, can in used key i {
+        if i > 0 { " + " }
+        <span>"{scoops_of(recipe, can)} {can.label}"</span>
+      }
+    </p>
   </div>
 }

@@ -37,7 +37,7 @@ pub table verdict(points: Score) -> Verdict {
 }
 
 // The mean, rounded down, so that only perfect patches add up to a perfect rainbow.
-pub fn average(scores: [Score]) -> Int? {
+pub fn average(scores: [Score]) -> Score? {
   if scores.is_empty() { return none }
   scores.sum() / scores.size
 }

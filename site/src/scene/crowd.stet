@@ -7,7 +7,7 @@ import ./stage { Stage }
 
 data Villager { x: F64, size: F64, coat: Text, skin: Text }
 
-// The one at 250 does the talking, and scene.css puts the speech bubble there.
+// The first one does the talking, and scene.css puts the speech bubble there.
 const villagers = [
   Villager { x: -262.0, size: 1.0, coat: "#e9b949", skin: "#f0c8a4" },
   Villager { x: -226.0, size: 0.72, coat: "#e0674f", skin: "#9c6644" },

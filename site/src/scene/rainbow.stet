@@ -20,7 +20,7 @@ table gap_degrees(band: Band) -> F64 {
   :orange => 22.0
   :yellow => -48.0
   :green  => -2.0
-  :blue   => 46.0
+  :blue   => 36.0
   :indigo => -32.0
   :violet => 14.0
 }

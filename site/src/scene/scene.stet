@@ -4,7 +4,7 @@ import colors { Color }
 import ../game
 import ../motion { Ticker }
 import ../pen { Pen, Point, between, eased, start_frame }
-import ../rules/judging { verdict }
+import ../rules/judging { Score, average, verdict }
 import ../rules/mixing { can_color, mix }
 import ./crew { draw_crew }
 import ./crowd { draw_crowd, remark }
@@ -14,7 +14,11 @@ import ./sky { draw_rain, draw_sky }
 import ./stage { Stage, set_stage }
 
 // What the village is reacting to, if anything.
-live opinion = game.scores.get(game.shift.at).map(score => verdict(score))
+live opinion = score_in_view().map(score => verdict(score))
+
+fn score_in_view() -> Score? {
+  if game.phase == :finished { average(game.scores) } else { game.scores.get(game.shift.at) }
+}
 
 pub view Scene() {
   <canvas
@@ -74,5 +78,6 @@ fn wanted_sunshine() -> F64 { F64(game.scores.size) / F64(game.shift.jobs.size) 
 
 // The painter waits at the left of the gap, rolls across it, and ends up clear of the patch.
 fn wanted_roller() -> Point {
+  if game.phase == :finished { return crew.parked }
   point_in_gap(game.shift.job().band, between(-0.14, 1.2, covered()))
 }

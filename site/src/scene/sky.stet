@@ -6,7 +6,7 @@ import ./stage { Stage }
 
 fn sky_gradient(pen: Pen, stage: Stage) -> CanvasGradient {
   gradient = pen.create_linear_gradient(0, -stage.height, 0, -60)
-  gradient.add_color_stop(0, fade("#2b3350", "#4a9be0", stage.sunshine))
+  gradient.add_color_stop(0, fade("#2b3350", "#2f7fd0", stage.sunshine))
   gradient.add_color_stop(1, fade("#a3adc2", "#e9f6fb", stage.sunshine))
   gradient
 }
@@ -19,7 +19,7 @@ pub fn draw_sky(pen: Pen, stage: Stage) {
   for i in 0..9 {
     drift = stage.seconds * (3.0 + 5.0 * scatter(i + 40))
     x = (lap * F64(i) * 0.382 + drift).floor_mod(lap) - lap / 2.0
-    y = -170.0 - (stage.height - 230.0) * F64(i) / 8.0
+    y = -170.0 - (stage.height - 300.0) * F64(i) / 8.0
     color = fade("#66708f", "#ffffff", stage.sunshine)
     pen.global_alpha = 0.45 + 0.3 * scatter(i + 7)
     draw_cloud(pen, x, y, 0.6 + 0.7 * scatter(i + 20) - 0.2 * stage.sunshine, color)

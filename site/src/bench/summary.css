@@ -1,0 +1,36 @@
+section { grid-column: 1 / -1 }
+
+ul {
+  display: grid;
+  grid-template-columns: repeat(7, minmax(0, 1fr));
+  gap: clamp(0.25rem, 1.2vw, 1rem);
+  margin: 0;
+  padding: 0;
+  list-style: none;
+}
+
+li { margin: 0 }
+
+.sample {
+  display: grid;
+  grid-template-columns: 100%;
+  gap: 0;
+  width: 100%;
+  padding: 0;
+  text-align: center;
+  line-height: 1.25;
+
+  &:hover .target { translate: 0 -3px }
+  strong { margin-top: 0.4rem; font-size: clamp(0.9rem, 2vw, 1.25rem) }
+  small { color: var(--muted-foreground); font-size: clamp(0.7rem, 1.5vw, 0.85rem) }
+}
+
+.target {
+  display: grid;
+  place-items: center;
+  height: 7rem;
+  border-radius: 0.75rem;
+  transition: translate 120ms;
+}
+
+.patch { width: min(70%, 4.5rem); aspect-ratio: 1; border-radius: 50% }

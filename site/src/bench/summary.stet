@@ -1,0 +1,87 @@
+// The end of the day: all seven patches, and what to do next.
+import icons { Icon }
+import widgets/toasts
+import ../address
+import ../game
+import ../rules/bands { Band }
+import ../rules/judging { Verdict, average, verdict }
+import ../rules/mixing { mix }
+import ../rules/storm { name_of }
+
+table reference(overall: Verdict) -> Str {
+  :perfect   => "Nobody will believe that there was a storm."
+  :invisible => "The sun has asked for your number."
+  :close     => "A sound day's work. The foreman nearly smiled."
+  :patchy    => "It'll hold until the next storm."
+  :eyesore   => "The village is calling it modern art."
+}
+
+table fruit(band: Band) -> Str {
+  :red    => "🍓"
+  :orange => "🍊"
+  :yellow => "🍋"
+  :green  => "🍏"
+  :blue   => "💧"
+  :indigo => "🫐"
+  :violet => "🍇"
+}
+
+// The jobs' positions, from red to violet.
+live rainbow_order =
+  List.filled_by(game.scores.size, i => i).sorted_by(i => Int(game.shift.jobs[i].band))
+
+// The recipes are left out, so that a friend can play the same storm.
+action copy_result(overall: Int) {
+  skip if running
+
+  scores = @rainbow_order.map(i => "{fruit(game.shift.jobs[i].band)}{game.scores[i]}").join(" ")
+  link = address.link_to(game.storm)
+  boast = "I patched the rainbow after {name_of(game.storm)}: {overall}%\n{scores}\n{link}"
+  if await Clipboard.write(boast) {
+    toasts.show("Your result is copied, with a link to this storm.", kind: :success)
+  } else {
+    toasts.show("This browser wouldn't copy it. The link is {link}", kind: :error, duration: 0s)
+  }
+}
+
+pub view Summary() {
+  overall = average(game.scores) else return
+
+  <section class="panel">
+    <header>
+      <h2 tabindex="-1" autofocus>"The rainbow is whole: {overall}%"</h2>
+      <p>{reference(verdict(overall))}</p>
+    </header>
+    <ul>
+      for index in @rainbow_order {
+        <li><Sample index={index}/></li>
+      }
+    </ul>
+    <footer>
+      <p>"Choose a patch to read its note again."</p>
+      <button on.click={copy_result(overall)}><Icon name={icons.share_2}/>"Copy result"</button>
+      // This appears where "See the rainbow" was, so a double click on that would land here.
+      <button class="primary" on.click={if event.click_count < 2 { address.go_to_another_storm() }}>
+        <Icon name={icons.cloud_lightning}/>"Another storm"
+      </button>
+    </footer>
+  </section>
+}
+
+// A spot of the patch, on a card of the target.
+view Sample(index: Int) {
+  score = game.scores.get(index) else return
+  job = game.shift.jobs[index]
+
+  <button
+    class="plain sample"
+    aria-label="{job.band.label}, {score}%"
+    on.click={game.review(index)}
+  >
+    <span class="target" style.background-color="{job.target}">
+      <span class="patch" style.background-color="{mix(game.shift.patches[index])}"></span>
+    </span>
+    <strong>"{score}%"</strong>
+    <small>{job.band.label}</small>
+  </button>
+}
