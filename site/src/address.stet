@@ -1,6 +1,7 @@
 // The page's address says which storm is being played. Without one, it's today's.
 import browser
 import router
+import time
 import ./rules/storm { StormNumber }
 
 // This doesn't follow the clock, so that midnight can't take a storm away from someone.
@@ -11,10 +12,11 @@ pub live storm = number_in(router.query("storm")) else @today
 fn number_in(text: Text?) -> StormNumber? { StormNumber.of(try (try text).to_int()) }
 
 // Each day's storm is numbered by the days since 1970, on the player's own calendar.
-fn todays_storm() -> StormNumber {
-  local_ms = Clock.now().ms() + Window.utc_offset_minutes() * 60_000
-  StormNumber.of(local_ms / 24h.ms()) else 1
-}
+fn todays_storm() -> StormNumber { StormNumber.of(local_time().ms() / 24h.ms()) else 1 }
+
+fn local_time() -> Moment { Clock.now() + 1m * Window.utc_offset_minutes() }
+
+pub fn local_date() -> time.Date { time.date(local_time()) }
 
 // Six digits keep these clear of the days to come.
 pub fn go_to_another_storm() { router.push("?storm={100_000 + Random.below(900_000)}") }

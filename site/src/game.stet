@@ -1,6 +1,8 @@
 // The state of the game.
+import storage
 import ./address
 import ./motion
+import ./rules/logbook { Logbook }
 import ./rules/pigments { Pigment }
 import ./rules/shift { Shift }
 import ./rules/storm { StormNumber, jobs_after }
@@ -11,9 +13,12 @@ pub type Phase = pouring | stirring | painting | reviewing | tinkering | finishe
 // How long the stirring takes, and then the painting.
 const step_time = 1.4s
 
+live saved = storage.slot("logbook", Logbook())
+pub live logbook = @saved.value
+
 pub var storm = address.storm
-pub var shift = Shift(jobs_after(@storm))
-pub var phase = Phase.pouring
+pub var shift = @logbook.resume(@storm, jobs_after(@storm))
+pub var phase = first_phase(@shift)
 var phase_began = Clock.now()
 
 pub live can_pour = @phase == :pouring or @phase == :tinkering
@@ -23,17 +28,27 @@ pub live is_patch_up = @shift.is_committed() and not @is_revealing
 // A score is held back until its patch is up.
 pub live scores = @shift.scores()[..if @is_revealing { @shift.at } else { @shift.patches.size }]
 
-task follow_address {
-  restart on address.storm
+// The address may change, or another tab may put up a patch.
+task keep_up {
+  restart on address.storm, @logbook
 
-  if @storm != address.storm { start(address.storm) }
+  if @storm != address.storm or @logbook.is_ahead_of(@storm, @shift) { start(address.storm) }
 }
 
 fn start(number: StormNumber) {
   commit.stop()
   @storm = number
-  @shift = Shift(jobs_after(number))
-  enter(:pouring)
+  @shift = @logbook.resume(number, jobs_after(number))
+  enter(first_phase(@shift))
+}
+
+fn first_phase(resumed: Shift) -> Phase {
+  if resumed.is_finished() { :finished } else { :pouring }
+}
+
+fn save() {
+  (number, work, day) = (@storm, @shift, address.local_date())
+  @saved.change(it => it.record(number, work, day))
 }
 
 fn enter(next: Phase) {
@@ -62,11 +77,12 @@ pub fn empty_bucket() {
   if @can_pour { @shift.empty_bucket() }
 }
 
-// The recipe is final from the first line. The rest is for show.
+// The recipe is saved before it's stirred, so a reload can't take it back.
 pub action commit() {
   skip if running
 
   if not @shift.commit() { return }
+  save()
   if not motion.is_reduced() {
     enter(:stirring)
     await sleep(step_time)

@@ -45,6 +45,7 @@ view Can(pigment: Pigment) {
         class="ghost icon small"
         tabindex="-1"
         aria-hidden="true"
+        aria-label="Add {pigment.label}"
         on.click={game.pour(pigment)}
       >
         <Icon name={icons.plus}/>

@@ -1,4 +1,5 @@
 // The paints that may be on the truck.
+import json { Json }
 import ./light { Wavelength }
 
 // How much a scoop counts for in a mixture. One fierce scoop does the work of five weak ones.
@@ -27,6 +28,8 @@ pub table Pigment | label: Str        | strength: Strength {
   mallard         | "Mallard Green"   | :strong
   lime            | "Lime Green"      | :mild
 }
+
+pub Pigment is Json
 
 type Percent = Int where 1 <= it <= 100
 

@@ -1,0 +1,58 @@
+import test_tabs { css, open_tab, wait }
+import ./helpers { open_still, patch_lazily }
+
+with test_tabs
+
+test "a reload keeps the patches that are up" {
+  set_time_limit(2m)
+  tab = open_still()
+  patch_lazily(tab, 2)
+  tab.reload()
+  expect tab.is_visible("Gap 3 of 7")
+  helpers.pour(tab, "Plum Purple")
+  tab.click("Commit and stir")
+  expect tab.is_visible("Your average is 64%.")
+}
+
+test "a reload in the middle of the stirring doesn't give a second guess" {
+  tab = open_tab("/?storm=1")
+  tab.set_frame_rate(4)
+  helpers.pour(tab, "Lime Green")
+  tab.click("Commit and stir")
+  wait(1s)
+  expect tab.is_visible("Stirring…")
+  tab.reload()
+  expect tab.is_visible("Gap 2 of 7")
+}
+
+test "a second tab keeps up, so a gap can't be guessed at twice" {
+  set_time_limit(2m)
+  first = open_still()
+  second = open_still()
+  helpers.pour(second, "Puddle Blue")
+  helpers.pour(first, "Lime Green")
+  first.click("Commit and stir")
+  wait(100ms)
+  expect second.is_visible("Gap 2 of 7") and second.texts(css("output")) == ["0", "0", "0"]
+  expect first.is_visible("66% · The seam shows")
+}
+
+test "the game goes on if nothing can be saved" {
+  tab = open_still()
+  tab.set_storage_full(true)
+  patch_lazily(tab, 2)
+  expect tab.is_visible("Gap 3 of 7")
+}
+
+test "a logbook that's been damaged is passed over" {
+  set_time_limit(2m)
+  tab = open_still()
+  patch_lazily(tab, 1)
+  text = tab.stored(:local, "logbook") else ""
+  expect text.contains(`["lime"]`)
+  for damaged in [text.replace("lime", "soot"), text.replace(`["lime"]`, "[]"), "rain"] {
+    tab.store(:local, "logbook", damaged)
+    tab.reload()
+    expect tab.is_visible("Gap 1 of 7")
+  }
+}
