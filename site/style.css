@@ -38,6 +38,15 @@ main {
   hgroup p { color: inherit; font-size: 0.9rem }
 }
 
+.tools {
+  display: flex;
+  gap: 0.4rem;
+
+  button { border: 0; color: white; background: rgb(20 28 56 / 0.45); box-shadow: none }
+  button:hover { background: rgb(20 28 56 / 0.7) }
+  button:focus-visible { outline: 2px solid white }
+}
+
 .bench {
   display: grid;
   grid-template-columns: minmax(14rem, 22rem) minmax(36rem, 1fr);

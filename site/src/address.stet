@@ -5,7 +5,7 @@ import time
 import ./rules/storm { StormNumber }
 
 // This doesn't follow the clock, so that midnight can't take a storm away from someone.
-pub var today = todays_storm()
+var today = todays_storm()
 
 pub live storm = number_in(router.query("storm")) else @today
 
@@ -17,6 +17,8 @@ fn todays_storm() -> StormNumber { StormNumber.of(local_time().ms() / 24h.ms()) 
 fn local_time() -> Moment { Clock.now() + 1m * Window.utc_offset_minutes() }
 
 pub fn local_date() -> time.Date { time.date(local_time()) }
+
+pub fn go_to_todays_storm() { router.push("?storm={todays_storm()}") }
 
 // Six digits keep these clear of the days to come.
 pub fn go_to_another_storm() { router.push("?storm={100_000 + Random.below(900_000)}") }
