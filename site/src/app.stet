@@ -6,14 +6,19 @@ import ./bench/report { Report }
 import ./bench/summary { Summary }
 import ./bench/tinker { Tinker }
 import ./game
+import ./help_dialog { HelpDialog }
+import ./keys
 import ./logbook_dialog { LogbookDialog }
 import ./rules/storm { name_of }
 import ./scene/scene { Scene }
 
-var is_logbook_open = false
+type Paper = help | logbook
+
+// The dialog that's open.
+var reading: Paper? = none
 
 view Page() {
-  <main class="light">
+  <main class="light" on.keydown={keys.press(event)}>
     <div class="outdoors">
       <Scene/>
       <header>
@@ -22,7 +27,11 @@ view Page() {
           <p>"After {name_of(game.storm)}, No. {game.storm}"</p>
         </hgroup>
         <div class="tools">
-          <button aria-label="Logbook" on.click={@is_logbook_open = true}>
+          <button aria-label="How to play" on.click={@reading = :help}>
+            <Icon name={icons.circle_question_mark}/>
+            <span class="wide-only">"How to play"</span>
+          </button>
+          <button aria-label="Logbook" on.click={@reading = :logbook}>
             <Icon name={icons.book_open}/>
             <span class="wide-only">"Logbook"</span>
           </button>
@@ -30,7 +39,8 @@ view Page() {
       </header>
     </div>
     <Bench/>
-    if @is_logbook_open { <LogbookDialog on.close={@is_logbook_open = false}/> }
+    if @reading == :help { <HelpDialog on.close={@reading = none}/> }
+    if @reading == :logbook { <LogbookDialog on.close={@reading = none}/> }
     <toasts.ToastList/>
   </main>
 }

@@ -1,0 +1,40 @@
+// How to play.
+import widgets/dialog
+import widgets/shortcuts
+import ./keys
+import ./rules/job { longest_recipe }
+import ./rules/mixing { mix }
+import ./rules/pigments { Pigment }
+
+pub view HelpDialog(on.close) {
+  <dialog.Dialog aria-label="How to play" on.close={on.close()}>
+    <h2 tabindex="-1" autofocus>"How to play"</h2>
+    <p>
+      "A storm has torn seven gaps in the rainbow. For each one, pour the scoops that you think will "
+      "make its color. You get one try, and there's no stirring until you commit."
+    </p>
+    <p>
+      "Paints mix by absorbing light, so a strong one swamps a weak one. Here's a single scoop of "
+      "fierce Thunder Blue, with more and more weak Primrose Yellow."
+    </p>
+    <ol>
+      for yellows in [0, 1, 3, 7, 15] {
+        recipe = [Pigment.thunder] + List.filled(yellows, Pigment.primrose)
+
+        <li><span style.background-color="{mix(recipe)}"></span>"{yellows} yellow"</li>
+      }
+    </ol>
+    <ul>
+      <li>"Every color can be matched exactly, in {longest_recipe} scoops or fewer."</li>
+      <li>"Only the proportions matter, and not the order or the size of the batch."</li>
+      <li>"You're scored on the color that you make, whatever the recipe."</li>
+    </ul>
+    if not keys.commands.is_empty() {
+      <details>
+        <summary>"Keys that work now"</summary>
+        <shortcuts.Sheet commands={keys.commands}/>
+      </details>
+    }
+    <footer><button class="primary" on.click={on.close()}>"Back to work"</button></footer>
+  </dialog.Dialog>
+}
