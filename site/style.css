@@ -49,7 +49,7 @@ main {
 
 .bench {
   display: grid;
-  grid-template-columns: minmax(14rem, 22rem) minmax(36rem, 1fr);
+  grid-template-columns: clamp(14rem, 42vw - 12rem, 22rem) minmax(0, 1fr);
   gap: 1rem 2rem;
   width: min(100%, 80rem);
   min-height: 20rem;
@@ -67,7 +67,7 @@ main {
   > header { display: flex; flex-wrap: wrap; align-items: baseline; gap: 0 1rem }
   > footer { display: flex; flex-wrap: wrap; align-items: center; justify-content: end; gap: 0.5rem }
   > :is(header, footer) p { margin: 0; color: var(--muted-foreground) }
-  > footer p { margin-right: auto }
+  > footer p { flex: 1 1 6rem; line-height: 1.25 }
   > footer button { min-height: 2.6rem; padding-inline: 1rem; font-size: 1rem; font-weight: 600 }
   h2 { margin: 0; font-size: 1.45rem; outline: none }
 }
@@ -75,8 +75,14 @@ main {
 /* In their usual corner, toasts would cover the bench's buttons. */
 .toasts { --toasts-inset: 4.5rem 1rem auto auto }
 
+/* The sky keeps one height here, and the mat takes up the slack. */
 @media (width < 56rem) {
-  main { grid-template-rows: minmax(max(15rem, 42vw), 1fr) auto }
+  main { grid-template-rows: min(56vw + 3.5rem, max(45dvh, 15rem)) 1fr }
   .outdoors > header { padding: 0.6rem 0.9rem }
-  .bench { grid-template-columns: minmax(0, 1fr); gap: 0.75rem; padding: 0.75rem }
+  .bench { grid-template: 1fr auto / minmax(0, 1fr); gap: 0.75rem; padding: 0.75rem }
+}
+
+@media (width < 34rem) {
+  .panel > footer p { font-size: 0.8rem }
+  .panel > footer button { padding-inline: 0.7rem }
 }

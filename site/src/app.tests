@@ -1,5 +1,5 @@
 import test_tabs { css }
-import ./helpers { open_still }
+import ./helpers { open_still, patch_lazily }
 
 with test_tabs
 
@@ -17,4 +17,26 @@ test "an address that names no real storm opens today's" {
     tab.visit("/?storm={wrong}")
     expect tab.texts(css("hgroup p"))[0].ends_with(today)
   }
+}
+
+test "every screen fits a phone, and the cans stay put as they're poured" {
+  set_time_limit(2m)
+  tab = open_still()
+  tab.resize(360, 740)
+  patch_lazily(tab, 6)
+  before = tab.bounding_box("Pour Cloud White")
+  tab.press("1")
+  expect tab.bounding_box("Pour Cloud White") == before
+  for key in ["2", "s", "t", "n"] {
+    tab.press(key)
+    expect not tab.overflows_horizontally(css("html"))
+  }
+
+  tab.click("Logbook")
+  expect not tab.overflows_horizontally(css("dialog"))
+}
+
+test "random clicks and reloads don't break the page" {
+  set_time_limit(3m)
+  open_still().run_random_steps(60)
 }

@@ -8,6 +8,6 @@ ol {
   padding: 0;
   list-style: none;
 
-  li { margin: 0; font-size: 0.85rem; text-align: center }
+  li { margin: 0; font-size: 0.75rem; white-space: nowrap; text-align: center }
   span { display: block; height: 3rem; margin-bottom: 0.2rem; border-radius: 0.5rem }
 }

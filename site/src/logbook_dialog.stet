@@ -35,7 +35,6 @@ pub view LogbookDialog(on.close) {
       table={@table}
       label="Your storms"
       empty="Nothing yet. A storm is entered here with its first patch."
-      cards={false}
     >
       view cell(line, field) {
         match field {

@@ -34,3 +34,9 @@ li { margin: 0 }
 }
 
 .patch { width: min(70%, 4.5rem); aspect-ratio: 1; border-radius: 50% }
+
+@media (width < 34rem) {
+  .panel > footer p { flex-basis: 100% }
+  ul { grid-template-columns: repeat(4, minmax(0, 1fr)); gap: 0.75rem 0.5rem }
+  .target { height: 5.5rem }
+}

@@ -4,4 +4,5 @@ strong { color: var(--ink); font-size: 1.3rem }
 
 @media (width < 44rem) {
   .trial { grid-template-columns: minmax(0, 1fr) }
+  .panel > footer p { flex-basis: 100% }
 }

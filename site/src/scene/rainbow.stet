@@ -102,6 +102,9 @@ fn trace_gap(pen: Pen, band: Band) {
 fn draw_chalk_line(pen: Pen, stage: Stage, band: Band) {
   pen.save()
   trace_gap(pen, band)
+  pen.stroke_style = "rgb(20 28 56 / 0.55)"
+  pen.line_width = 4.5
+  pen.stroke()
   pen.set_line_dash([7.0, 7.0])
   pen.line_dash_offset = -12.0 * stage.seconds
   pen.stroke_style = "white"
