@@ -83,6 +83,8 @@ main {
 }
 
 @media (width < 34rem) {
+  .tools { gap: 0.25rem }
+  .tools button { padding-inline: 0.55rem }
   .panel > footer p { font-size: 0.8rem }
   .panel > footer button { padding-inline: 0.7rem }
 }

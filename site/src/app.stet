@@ -11,6 +11,7 @@ import ./keys
 import ./logbook_dialog { LogbookDialog }
 import ./rules/storm { name_of }
 import ./scene/scene { Scene }
+import ./sound
 
 type Paper = help | logbook
 
@@ -26,16 +27,7 @@ view Page() {
           <h1>"Paint for the Rainbow"</h1>
           <p>"After {name_of(game.storm)}, No. {game.storm}"</p>
         </hgroup>
-        <div class="tools">
-          <button aria-label="How to play" on.click={@reading = :help}>
-            <Icon name={icons.circle_question_mark}/>
-            <span class="wide-only">"How to play"</span>
-          </button>
-          <button aria-label="Logbook" on.click={@reading = :logbook}>
-            <Icon name={icons.book_open}/>
-            <span class="wide-only">"Logbook"</span>
-          </button>
-        </div>
+        <Tools/>
       </header>
     </div>
     <Bench/>
@@ -43,6 +35,22 @@ view Page() {
     if @reading == :logbook { <LogbookDialog on.close={@reading = none}/> }
     <toasts.ToastList/>
   </main>
+}
+
+view Tools() {
+  <div class="tools">
+    <button aria-label="How to play" on.click={@reading = :help}>
+      <Icon name={icons.circle_question_mark}/>
+      <span class="wide-only">"How to play"</span>
+    </button>
+    <button aria-label="Logbook" on.click={@reading = :logbook}>
+      <Icon name={icons.book_open}/>
+      <span class="wide-only">"Logbook"</span>
+    </button>
+    <button aria-label="Mute" aria-pressed={sound.is_muted} on.click={sound.toggle()}>
+      <Icon name={if sound.is_muted { icons.volume_x } else { icons.volume_2 }}/>
+    </button>
+  </div>
 }
 
 view Bench() {

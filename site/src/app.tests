@@ -40,3 +40,11 @@ test "random clicks and reloads don't break the page" {
   set_time_limit(3m)
   open_still().run_random_steps(60)
 }
+
+test "muting is remembered" {
+  tab = open_still()
+  expect tab.attribute("Mute", "aria-pressed") == "false"
+  tab.click("Mute")
+  tab.reload()
+  expect tab.attribute("Mute", "aria-pressed") == "true"
+}

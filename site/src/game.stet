@@ -2,10 +2,12 @@
 import storage
 import ./address
 import ./motion
+import ./rules/judging { verdict }
 import ./rules/logbook { Logbook }
 import ./rules/pigments { Pigment }
 import ./rules/shift { Shift }
 import ./rules/storm { StormNumber, jobs_after }
+import ./sound
 
 // What happens to each job, in order, and then the end of the day.
 pub type Phase = pouring | stirring | painting | reviewing | tinkering | finished
@@ -66,7 +68,7 @@ pub fn progress(of: Phase) -> F64 {
 }
 
 pub fn pour(pigment: Pigment) {
-  if @can_pour { @shift.pour(pigment) }
+  if @can_pour and @shift.pour(pigment) { sound.plop(@shift.bucket.size) }
 }
 
 pub fn take_back(pigment: Pigment) {
@@ -91,6 +93,7 @@ pub action commit() {
   }
 
   enter(:reviewing)
+  sound.announce(verdict(@scores[@shift.at]))
 }
 
 // Once the patch is up, its bucket can be played with.
