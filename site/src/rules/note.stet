@@ -32,8 +32,10 @@ fn praise(job: Job, recipe: Recipe) -> Note {
   }
 }
 
+// An exact half isn't rounded, or 1 scoop in 8 would read the same as 2 in 15.
 fn percent(pigment: Pigment, recipe: Recipe) -> Text {
-  "{(scoops_of(recipe, pigment) * 200 + recipe.size) / (2 * recipe.size)}%"
+  share = 100.0 * F64(scoops_of(recipe, pigment)) / F64(recipe.size)
+  if share - share.floor() == 0.5 { "{share.to_fixed(1)}%" } else { "{share.to_fixed(0)}%" }
 }
 
 fn too_much(job: Job, recipe: Recipe, culprit: Pigment) -> Text {
