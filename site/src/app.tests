@@ -1,4 +1,4 @@
-import test_tabs { css }
+import test_tabs { css, open_blank_tab }
 import ./helpers { open_still, patch_lazily }
 
 with test_tabs
@@ -47,4 +47,19 @@ test "muting is remembered" {
   tab.click("Mute")
   tab.reload()
   expect tab.attribute("Mute", "aria-pressed") == "true"
+}
+
+fn todays_number_in(zone: Str) -> Int {
+  tab = open_blank_tab(browser: zone)
+  tab.set_time_zone(zone)
+  tab.visit("/")
+  (_, number) = tab.texts(css("hgroup p"))[0].cut_last(' ')
+  (number else "").to_int() else panic("the heading has no number")
+}
+
+test "today's storm goes by the player's own calendar" {
+  set_time_limit(2m)
+  hour = Clock.now().ms() / 3_600_000
+  expect todays_number_in("Pacific/Kiritimati") == (hour + 14) / 24
+  expect todays_number_in("Pacific/Pago_Pago") == (hour - 11) / 24
 }

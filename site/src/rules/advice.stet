@@ -16,13 +16,18 @@ fn excess(pigment: Pigment, recipe: Recipe, best: Recipe) -> Int {
   scoops_of(recipe, pigment) * best.size - scoops_of(best, pigment) * recipe.size
 }
 
+spec fn has_larger_share(pigment: Pigment, recipe: [Pigment], other: [Pigment]) -> Bool {
+  recipe.count(scoop => scoop == pigment) * other.size
+    > other.count(scoop => scoop == pigment) * recipe.size
+}
+
 // The pigment whose strength was underestimated. Of those that were poured too freely, it's the one
 // that did the most harm, which may be a single scoop of something fierce.
 pub fn underestimated(job: Job, recipe: Recipe) -> Pigment? {
   claim if result is some(pigment) {
-    recipe.has(pigment) and excess(pigment, recipe, job.best) > 0
+    recipe.has(pigment) and has_larger_share(pigment, recipe, job.best)
   } else {
-    every pigment in recipe { excess(pigment, recipe, job.best) <= 0 }
+    every pigment in recipe { not has_larger_share(pigment, recipe, job.best) }
   }
 
   overpoured = recipe.filter(pigment => excess(pigment, recipe, job.best) > 0)
@@ -41,7 +46,7 @@ fn cut_back(pigment: Pigment, recipe: Recipe, best: Recipe) -> Recipe {
 
 // The pigment that fell furthest short of its share.
 pub fn crowded_out(job: Job, recipe: Recipe) -> Pigment? {
-  claim if result is some(pigment) { excess(pigment, recipe, job.best) < 0 }
+  claim if result is some(pigment) { has_larger_share(pigment, job.best, recipe) }
 
   short = job.best.filter(pigment => excess(pigment, recipe, job.best) < 0)
   short.min_by(pigment => excess(pigment, recipe, job.best))

@@ -12,6 +12,11 @@ fn fits(scoops: [Pigment], job: Job) -> Bool {
   scoops.size <= bucket_size and scoops.all(scoop => job.cans.has(scoop))
 }
 
+// Nobody is set a gap that the bucket is too small to match.
+pub proof fn the_best_recipe_can_be_poured(job: Job) {
+  claim fits(job.best, job) and 2 * job.best.size <= bucket_size
+}
+
 pub type Shift {
   pub readonly jobs: List<Job>,
   // The recipes that have been committed, for the first few jobs.
