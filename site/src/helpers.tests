@@ -34,6 +34,17 @@ pub fn scene_color(tab: BrowserTab, x: F64, y: F64) -> Text {
   color_in(tab, css("#scene"), 0.5 + x * scale / box.width, 1.0 + y * scale / box.height)
 }
 
+// The color of a place on the rainbow, by its angle from straight up and its radius.
+pub fn rainbow_color(tab: BrowserTab, degrees: F64, radius: F64) -> Text {
+  angle = degrees.to_radians()
+  scene_color(tab, radius * angle.sin(), -40.0 - radius * angle.cos())
+}
+
+// Whether an element's own style has a color, given as in "89, 195, 127".
+pub fn is_painted(tab: BrowserTab, selector: Str, rgb: Str) -> Bool {
+  (tab.attribute(css(selector), "style") else "").contains("rgb({rgb})")
+}
+
 // One scoop of each of these patches storm 1's gaps in turn, and scores 66, 86, 40, 36, 77, 63
 // and 62.
 pub const lazy_choices: List<Text> = [

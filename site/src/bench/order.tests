@@ -1,5 +1,5 @@
 import test_tabs { css }
-import ../helpers { color_in, open_still, pour, wait_for_a_frame }
+import ../helpers { color_in, is_painted, open_still, pour, wait_for_a_frame }
 
 with test_tabs
 
@@ -10,6 +10,9 @@ test "the bench shows the target, and each can with its strength" {
   expect color_in(tab, css("#mat"), 0.1, 0.8) == "#59c37f"
   expect tab.texts(css(".can .name")) == ["Puddle Blue", "Lime Green"]
   expect tab.texts(css(".can small")) == ["weak", "mild"]
+  expect is_painted(tab, "li:first-child ellipse[style]", "58, 190, 232")
+  expect is_painted(tab, "li:last-child ellipse[style]", "122, 205, 82")
+  expect tab.count(css("li:last-child circle[fill='#252b42']")) == 2
 }
 
 test "scoops are counted as they're poured, taken back and emptied out" {

@@ -1,6 +1,6 @@
 // The colors and scores here were worked out separately, in Python.
 import test_tabs { css, open_tab, wait }
-import ../helpers { bucket_color, open_still, pour, scene_color, wait_for_a_frame }
+import ../helpers { bucket_color, is_painted, open_still, pour, scene_color, wait_for_a_frame }
 
 with test_tabs
 
@@ -13,8 +13,10 @@ test "a patch goes up beside the best recipe, with a note" {
   expect tab.texts(css(".recipe p"))
     == ["1 Puddle Blue + 1 Lime Green", "3 Puddle Blue + 1 Lime Green"]
   expect tab.count(css("#yours .bar span")) == 2 and tab.count(css("#best .bar span")) == 4
-  expect (tab.attribute(css("#yours .swatch"), "style") else "").contains("rgb(104, 198, 104)")
-  expect (tab.attribute(css("#best .swatch"), "style") else "").contains("rgb(89, 195, 127)")
+  expect is_painted(tab, "#yours .swatch", "104, 198, 104")
+  expect is_painted(tab, "#best .swatch", "89, 195, 127")
+  expect is_painted(tab, "#best .bar :nth-child(3)", "58, 190, 232")
+  expect is_painted(tab, "#best .bar :nth-child(4)", "122, 205, 82")
   expect tab.is_visible("You underestimated Lime Green's strength.")
   expect tab.is_visible(
     "It was 50% of your mix, where 25% would do. Puddle Blue needed 75%, and got 50%. "
@@ -61,7 +63,9 @@ test "nothing can be changed, or committed again, while the paint is stirred and
   tab.double_click("Commit and stir")
   expect tab.is_visible("Stirring…") and tab.is_disabled("Empty")
   tab.click(css("li:first-child .counter button:last-child"))
-  wait(2s)
+  wait(1s)
+  expect scene_color(tab, -11.0, -355.0) != "#7acd52" and tab.count(css(".remark")) == 0
+  wait(1s)
   expect tab.is_visible("Up it goes…") and tab.texts(css("output")) == ["0", "1"]
   wait(1s)
   expect tab.is_visible("66% · The seam shows")

@@ -1,4 +1,4 @@
-import test_tabs { BrowserTab, role }
+import test_tabs { BrowserTab, css, role }
 import ../helpers { bucket_color, open_still, pour, scene_color, wait_for_a_frame }
 
 with test_tabs
@@ -15,7 +15,9 @@ fn tinker_with_lime() -> BrowserTab {
 test "tinkering shows each new color and its score, and leaves the patch alone" {
   tab = tinker_with_lime()
   expect tab.is_visible("This would score 66%.")
+  lime_alone = tab.attribute(css(".spectrum polygon"), "points")
   pour(tab, "Puddle Blue", 2)
+  expect tab.attribute(css(".spectrum polygon"), "points") != lime_alone
   wait_for_a_frame()
   expect tab.is_visible("This would score 93%.") and bucket_color(tab) == "#5fc475"
   expect scene_color(tab, -11.0, -355.0) == "#7acd52"

@@ -1,14 +1,13 @@
 import test_tabs { css }
-import ../helpers { open_still, pour, scene_color, wait_for_a_frame }
+import ../helpers { open_still, patch_lazily, pour, rainbow_color, wait_for_a_frame }
 
 with test_tabs
 
 test "each band is drawn in its target's color, with red outermost" {
   tab = open_still()
   wait_for_a_frame()
-  angle = 66.0.to_radians()
   radii = [396.5, 369.5, 342.5, 315.5, 288.5, 261.5, 234.5]
-  expect radii.map(radius => scene_color(tab, radius * angle.sin(), -40.0 - radius * angle.cos()))
+  expect radii.map(radius => rainbow_color(tab, 66.0, radius))
     == ["#e35861", "#ffae6e", "#ffdb7b", "#59c37f", "#369cc7", "#4156a0", "#8b47bf"]
 }
 
@@ -20,4 +19,16 @@ test "the village has its say on each patch, and then waits for the next" {
   expect tab.texts(css(".remark")) == ["Well, it's a color."]
   tab.click("Next gap")
   expect tab.count(css(".remark")) == 0
+}
+
+// The outline spills a little onto the band outside it.
+test "the gap that's being worked on is outlined, and no other" {
+  tab = open_still()
+  wait_for_a_frame()
+  expect rainbow_color(tab, -2.0, 331.5) != "#ffdb7b"
+    and rainbow_color(tab, 22.0, 385.5) == "#e35861"
+  patch_lazily(tab, 1)
+  wait_for_a_frame()
+  expect rainbow_color(tab, -2.0, 331.5) == "#ffdb7b"
+    and rainbow_color(tab, 22.0, 385.5) != "#e35861"
 }
