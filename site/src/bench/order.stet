@@ -13,7 +13,7 @@ pub view Order() {
       <h2 tabindex="-1" autofocus={@shift.at > 0}>"Gap {@shift.at + 1} of {@shift.jobs.size}"</h2>
       <p>
         if @shift.at == 0 {
-          "Pour scoops to make the missing color. Strong paints swamp weak ones!"
+          "Press a can to pour a scoop. Careful: strong paints swamp weak ones."
         } else {
           "It can be done in {longest_recipe} scoops or fewer. You may not need every can."
         }
