@@ -36,14 +36,6 @@ pub fn mix(scoops: Recipe) -> Color {
 // The paint as it looks in its can.
 pub fn can_color(pigment: Pigment) -> Color { mix([pigment]) }
 
-proof fn same_murkiness_in_any_order(scoops: Recipe, reordered: Recipe, light: Wavelength) {
-  require is_permutation(scoops, reordered)
-  claim murkiness(reordered, light) == murkiness(scoops, light)
-
-  permutation_sum(scoops, reordered, scoop => scoop.absorption(light))
-  permutation_sum(scoops, reordered, scoop => scoop.scattering())
-}
-
 proof fn same_murkiness_when_doubled(scoops: Recipe, doubled: Recipe, light: Wavelength) {
   require is_permutation(scoops + scoops, doubled)
   claim murkiness(doubled, light) == murkiness(scoops, light)
@@ -55,10 +47,6 @@ proof fn same_murkiness_when_doubled(scoops: Recipe, doubled: Recipe, light: Wav
 pub proof fn order_never_matters(scoops: Recipe, reordered: Recipe) {
   require is_permutation(scoops, reordered)
   claim mix(reordered) == mix(scoops)
-
-  prove every light: Wavelength { murkiness(reordered, light) == murkiness(scoops, light) } by {
-    same_murkiness_in_any_order(scoops, reordered, light)
-  }
 
   prove murkiness_by_wavelength(reordered) == murkiness_by_wavelength(scoops)
 }
