@@ -103,7 +103,7 @@ pub fn Shift.commit(edit self) -> ignorable Bool {
 }
 
 pub fn Shift.next_job(edit self) {
-  claim @patches == old @patches
+  claim @patches == old @patches and @at >= old @at
 
   if not @is_committed() or @is_finished() { return }
   @bucket.clear()
@@ -113,6 +113,7 @@ pub fn Shift.next_job(edit self) {
 // Puts a patch's recipe back in the bucket. An earlier job has to wait until they're all done.
 pub fn Shift.revisit(edit self, index: Int) {
   claim @patches == old @patches
+  claim @at == old @at or @patches.size == @jobs.size
 
   patch = @patches.get(index) else return
   if index != @at and not @is_finished() { return }
