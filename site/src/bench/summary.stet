@@ -60,8 +60,7 @@ pub view Summary() {
     <footer>
       <p>"Choose a patch to read its note again."</p>
       <button on.click={copy_result(overall)}><Icon name={icons.share_2}/>"Copy result"</button>
-      // This appears where "See the rainbow" was, so a double click on that would land here.
-      <button class="primary" on.click={if event.click_count < 2 { address.go_to_another_storm() }}>
+      <button class="primary" on.click={address.go_to_another_storm()}>
         <Icon name={icons.cloud_lightning}/>"Another storm"
       </button>
     </footer>
