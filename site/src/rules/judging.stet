@@ -38,6 +38,12 @@ pub table verdict(points: Score) -> Verdict {
 
 // The mean, rounded down, so that only perfect patches add up to a perfect rainbow.
 pub fn average(scores: [Score]) -> Score? {
+  claim (result is none) == scores.is_empty()
+  claim if result is some(mean) {
+    mean * scores.size <= scores.sum() < (mean + 1) * scores.size
+      and (mean == 100) == scores.all(points => points == 100)
+  }
+
   if scores.is_empty() { return none }
   scores.sum() / scores.size
 }

@@ -12,9 +12,14 @@ fn fits(scoops: [Pigment], job: Job) -> Bool {
   scoops.size <= bucket_size and scoops.all(scoop => job.cans.has(scoop))
 }
 
+// What the claims mean by fitting. It's apart from `fits`, so that a slip there can't change them.
+pub spec fn can_be_poured(scoops: [Pigment], job: Job) -> Bool {
+  scoops.size <= 16 and every scoop in scoops { job.cans.has(scoop) }
+}
+
 // Nobody is set a gap that the bucket is too small to match.
 pub proof fn the_best_recipe_can_be_poured(job: Job) {
-  claim fits(job.best, job) and 2 * job.best.size <= bucket_size
+  claim can_be_poured(job.best, job) and can_be_poured(job.best + job.best, job)
 }
 
 pub type Shift {
@@ -27,17 +32,29 @@ pub type Shift {
 }
   claim @patches.size <= @jobs.size and 0 <= @at < @jobs.size
   // Paint only comes from the cans on offer.
-  claim fits(@bucket, @jobs[@at])
-  claim every i in 0..@patches.size { fits(@patches[i], @jobs[i]) }
+  claim can_be_poured(@bucket, @jobs[@at])
+  claim every i in 0..@patches.size { can_be_poured(@patches[i], @jobs[i]) }
   // Until the rainbow is whole, the bench holds the next job or the latest one. Going further back
   // would let someone see a job's cans, and then try them out in an old bucket.
   claim @at <= @patches.size
   claim @patches.size == @jobs.size or @at >= @patches.size - 1
+  claim every method { @at >= old @at or @patches.size == @jobs.size }
+  // The jobs never change, and only a commit changes the patches.
+  claim every method { identical(@jobs, old @jobs) }
+  claim every method except [commit] { @patches == old @patches }
 
 // Starts after the `saved` patches, leaving off at any that doesn't fit its job.
 pub fn Shift.new(jobs: [Job], saved: [Recipe] = []) -> Shift {
   require not jobs.is_empty()
   claim result.patches.size <= saved.size and result.patches == saved[..result.patches.size]
+
+  // A saved patch is only dropped if it, or one before it, can't have been poured.
+  claim if result.patches.size < min(jobs.size, saved.size) {
+    not can_be_poured(saved[result.patches.size], jobs[result.patches.size])
+  }
+
+  claim identical(result.jobs[..], jobs)
+  claim result.is_finished() or (result.at == result.patches.size and result.bucket.is_empty())
 
   var count = 0
   while count < min(jobs.size, saved.size) and fits(saved[count], jobs[count]) { count += 1 }
@@ -55,6 +72,9 @@ pub fn Shift.is_committed(self) -> Bool { @at < @patches.size }
 pub fn Shift.is_finished(self) -> Bool { @patches.size == @jobs.size }
 
 pub fn Shift.scores(self) -> List<Score> {
+  claim result.size == @patches.size
+  claim every i in 0..result.size { result[i] == @jobs[i].score(@patches[i]) }
+
   List.filled_by(@patches.size, i => @jobs[i].score(@patches[i]))
 }
 
@@ -69,7 +89,7 @@ pub fn Shift.stirred(self) -> Color? {
 }
 
 pub fn Shift.pour(edit self, pigment: Pigment) -> ignorable Bool {
-  claim result == (@job().cans.has(pigment) and old @bucket.size < bucket_size)
+  claim result == can_be_poured(old @bucket + [pigment], @jobs[@at])
   claim @bucket == if result { old @bucket + [pigment] } else { old @bucket }
   claim identical(self, Shift { ..old self, bucket: @bucket })
 
@@ -80,6 +100,14 @@ pub fn Shift.pour(edit self, pigment: Pigment) -> ignorable Bool {
 
 // Nothing has been stirred, so the latest scoop of a paint can be lifted out again.
 pub fn Shift.take_back(edit self, pigment: Pigment) {
+  spec was = old @bucket
+  claim if not was.has(pigment) { @bucket == was }
+  claim every i in 0..was.size {
+    if was[i] == pigment and not was[i + 1..].has(pigment) { @bucket == was[..i] + was[i + 1..] }
+  }
+
+  // No other paint is lost, and none is gained.
+  claim if was.has(pigment) { is_permutation(@bucket + [pigment], was) }
   claim identical(self, Shift { ..old self, bucket: @bucket })
 
   if @bucket.find_last_where(scoop => scoop == pigment) is some(i) { _ = @bucket.remove(i) }
@@ -93,7 +121,7 @@ pub fn Shift.empty_bucket(edit self) {
 
 // Puts the bucket up as the job's patch. After that it can be played with, but the patch stays.
 pub fn Shift.commit(edit self) -> ignorable Bool {
-  claim result == (not (old self).is_committed() and not @bucket.is_empty())
+  claim result == (@at == old @patches.size and not @bucket.is_empty())
   claim if result { @patches == old @patches + [@bucket] } else { identical(self, old self) }
   claim identical(self, Shift { ..old self, patches: @patches })
 
@@ -103,7 +131,11 @@ pub fn Shift.commit(edit self) -> ignorable Bool {
 }
 
 pub fn Shift.next_job(edit self) {
-  claim @patches == old @patches and @at >= old @at
+  claim if old @at < @patches.size < @jobs.size {
+    @at == @patches.size and @bucket.is_empty()
+  } else {
+    identical(self, old self)
+  }
 
   if not @is_committed() or @is_finished() { return }
   @bucket.clear()
@@ -112,8 +144,11 @@ pub fn Shift.next_job(edit self) {
 
 // Puts a patch's recipe back in the bucket. An earlier job has to wait until they're all done.
 pub fn Shift.revisit(edit self, index: Int) {
-  claim @patches == old @patches
-  claim @at == old @at or @patches.size == @jobs.size
+  claim if 0 <= index < @patches.size and (index == old @at or @patches.size == @jobs.size) {
+    @at == index and @bucket == @patches[index]
+  } else {
+    identical(self, old self)
+  }
 
   patch = @patches.get(index) else return
   if index != @at and not @is_finished() { return }
