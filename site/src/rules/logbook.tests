@@ -31,3 +31,28 @@ test "saved patches that don't fit the storm are replaced" {
   logbook.record(7, Shift(jobs(), [[:soot]]), some_day())
   expect logbook.resume(7, jobs()).patches == [[:soot]]
 }
+
+type Tab = left | right
+type Step = patch(Tab, can: u8) | reload(Tab)
+
+// Neither tab hears of the other's patches until it's reloaded.
+test "of two tabs' guesses at a gap, the first is kept" (steps: List<Step>) {
+  var logbook = Logbook(), shifts = [Shift(jobs()), Shift(jobs())], kept = List<Recipe>()
+  for step in steps {
+    match step {
+      :reload(tab) => shifts[Int(tab)] = logbook.resume(7, jobs())
+      :patch(tab, can) => {
+        edit shift = shifts[Int(tab)]
+        earlier = copy shift.patches
+        paint = shift.job().cans[can % 2]
+        shift.pour(paint)
+        if not shift.commit() { continue }
+        logbook.record(7, shift, some_day())
+        shift.next_job()
+        if earlier == kept { kept.push([paint]) }
+      }
+    }
+
+    expect logbook.resume(7, jobs()).patches == kept
+  }
+}
