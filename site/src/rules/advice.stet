@@ -3,7 +3,7 @@ import colors { Color }
 import ./bands { shade_of }
 import ./job { Job }
 import ./judging { distance }
-import ./mixing { Recipe, mix }
+import ./mixing { Recipe, has_larger_share, mix }
 import ./pigments { Pigment }
 
 pub fn scoops_of(recipe: [Pigment], pigment: Pigment) -> Int {
@@ -14,11 +14,6 @@ pub fn scoops_of(recipe: [Pigment], pigment: Pigment) -> Int {
 // smaller one. The shares are multiplied out, so that nothing is rounded.
 fn excess(pigment: Pigment, recipe: Recipe, best: Recipe) -> Int {
   scoops_of(recipe, pigment) * best.size - scoops_of(best, pigment) * recipe.size
-}
-
-spec fn has_larger_share(pigment: Pigment, recipe: [Pigment], other: [Pigment]) -> Bool {
-  recipe.count(scoop => scoop == pigment) * other.size
-    > other.count(scoop => scoop == pigment) * recipe.size
 }
 
 // The pigment whose strength was underestimated. Of those that were poured too freely, it's the one

@@ -62,3 +62,71 @@ pub proof fn doubling_keeps_the_color(scoops: Recipe, doubled: Recipe) {
 
   prove murkiness_by_wavelength(doubled) == murkiness_by_wavelength(scoops)
 }
+
+pub spec fn has_larger_share(pigment: Pigment, recipe: [Pigment], other: [Pigment]) -> Bool {
+  recipe.count(scoop => scoop == pigment) * other.size
+    > other.count(scoop => scoop == pigment) * recipe.size
+}
+
+// Only the proportions matter. Shares add up to the whole, so if none is larger, none is smaller.
+pub proof fn the_same_shares_make_the_same_color(scoops: Recipe, other: Recipe) {
+  require every pigment in scoops { not has_larger_share(pigment, scoops, other) }
+  claim mix(scoops) == mix(other)
+
+  prove every light: Wavelength { murkiness(scoops, light) == murkiness(other, light) } by {
+    same_murkiness_at_the_same_shares(scoops, other, light)
+  }
+
+  prove murkiness_by_wavelength(scoops) == murkiness_by_wavelength(other)
+}
+
+proof fn same_murkiness_at_the_same_shares(scoops: Recipe, other: Recipe, light: Wavelength) {
+  require every pigment in scoops { not has_larger_share(pigment, scoops, other) }
+  claim murkiness(scoops, light) == murkiness(other, light)
+
+  sums_of_batches(scoops, other.size, other, scoops.size, scoop => scoop.absorption(light))
+  sums_of_batches(scoops, other.size, other, scoops.size, scoop => scoop.scattering())
+  scaling_keeps_a_quotient(
+    scoops.sum(scoop => scoop.absorption(light)),
+    scoops.sum(scoop => scoop.scattering()),
+    other.size,
+  )
+  scaling_keeps_a_quotient(
+    other.sum(scoop => scoop.absorption(light)),
+    other.sum(scoop => scoop.scattering()),
+    scoops.size,
+  )
+}
+
+proof fn scaling_keeps_a_quotient(top: Int, bottom: Int, times: Int) {
+  require top >= 0, bottom > 0, times > 0
+  claim (top * times) / (bottom * times) == top / bottom
+}
+
+// Compares `m` batches of `a` with `n` batches of `b`, by setting one pigment aside at a time.
+proof fn sums_of_batches(a: [Pigment], m: Int, b: [Pigment], n: Int, f: fn(Pigment) -> Int) {
+  require m > 0, n > 0
+  require every pigment in a {
+    a.count(scoop => scoop == pigment) * m <= b.count(scoop => scoop == pigment) * n
+  }
+
+  decreases a.size
+  claim a.size * m <= b.size * n
+  claim if a.size * m == b.size * n { a.sum(f) * m == b.sum(f) * n }
+
+  pigment = a.first() else return
+  set_aside(a, pigment, f)
+  set_aside(b, pigment, f)
+  sums_of_batches(a.filter(scoop => scoop != pigment), m, b.filter(scoop => scoop != pigment), n, f)
+}
+
+proof fn set_aside(scoops: [Pigment], pigment: Pigment, f: fn(Pigment) -> Int) {
+  spec rest = scoops.filter(scoop => scoop != pigment)
+  spec count = scoops.count(scoop => scoop == pigment)
+  claim scoops.size == rest.size + count and scoops.sum(f) == rest.sum(f) + count * f(pigment)
+  claim every other: Pigment {
+    other == pigment or rest.count(scoop => scoop == other) == scoops.count(scoop => scoop == other)
+  }
+
+  if scoops.size > 0 { set_aside(scoops[1..], pigment, f) }
+}

@@ -1,13 +1,32 @@
 // The foreman's note on a patch, in words.
 import ./advice { crowded_out, differences, scoops_of, underestimated }
 import ./job { Job }
-import ./mixing { Recipe, mix }
+import ./mixing { Recipe, has_larger_share, mix, the_same_shares_make_the_same_color }
 import ./pigments { Pigment }
 
 pub data Note { headline: Text, detail: Text }
 
+// A patch that's off color gets one pigment blamed, which was overpoured. A perfect one gets none.
+pub spec fn is_fair(note: Note, job: Job, recipe: Recipe) -> Bool {
+  if mix(recipe) == job.target {
+    note.headline == "Nothing was underestimated."
+      or note.headline == "A different recipe, and the very same color."
+  } else {
+    any pigment in recipe {
+      note.headline == "You underestimated {pigment.label}'s strength."
+        and has_larger_share(pigment, recipe, job.best)
+    }
+  }
+}
+
 pub fn note_on(job: Job, recipe: Recipe) -> Note {
-  culprit = underestimated(job, recipe) else return praise(job, recipe)
+  claim is_fair(result, job, recipe)
+
+  culprit = underestimated(job, recipe) else {
+    proof the_same_shares_make_the_same_color(recipe, job.best)
+    return praise(job, recipe)
+  }
+
   if job.score(recipe) == 100 {
     return Note {
       headline: "A different recipe, and the very same color.",
