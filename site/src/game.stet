@@ -5,12 +5,9 @@ import ./motion
 import ./rules/judging { verdict }
 import ./rules/logbook { Logbook }
 import ./rules/pigments { Pigment }
-import ./rules/shift { Shift }
+import ./rules/play { Phase, Play }
 import ./rules/storm { StormNumber, jobs_after }
 import ./sound
-
-// What happens to each job, in order, and then the end of the day.
-pub type Phase = pouring | stirring | painting | reviewing | tinkering | finished
 
 // How long the stirring takes, and then the painting.
 const step_time = 1.4s
@@ -19,16 +16,14 @@ live saved = storage.slot("logbook", Logbook())
 pub live logbook = @saved.value
 
 pub var storm = address.storm
-pub var shift = @logbook.resume(@storm, jobs_after(@storm))
-pub var phase = first_phase(@shift)
-var phase_began = Clock.now()
+var play = Play(@logbook.resume(@storm, jobs_after(@storm)))
+var step_began = Clock.now()
 
-pub live can_pour = @phase == :pouring or @phase == :tinkering
-pub live is_revealing = @phase == :stirring or @phase == :painting
-pub live is_patch_up = @shift.is_committed() and not @is_revealing
-
-// A score is held back until its patch is up.
-pub live scores = @shift.scores()[..if @is_revealing { @shift.at } else { @shift.patches.size }]
+pub live shift = @play.shift
+pub live phase = @play.phase
+pub live can_pour = @play.can_pour()
+pub live is_revealing = @play.is_revealing()
+pub live scores = @play.scores()
 
 // The address may change, or another tab may put up a patch.
 task keep_up {
@@ -40,12 +35,7 @@ task keep_up {
 fn start(number: StormNumber) {
   commit.stop()
   @storm = number
-  @shift = @logbook.resume(number, jobs_after(number))
-  enter(first_phase(@shift))
-}
-
-fn first_phase(resumed: Shift) -> Phase {
-  if resumed.is_finished() { :finished } else { :pouring }
+  @play = Play(@logbook.resume(number, jobs_after(number)))
 }
 
 fn save() {
@@ -53,62 +43,40 @@ fn save() {
   @saved.change(it => it.record(number, work, day))
 }
 
-fn enter(next: Phase) {
-  @phase = next
-  @phase_began = Clock.now()
-}
-
-// How far a phase has got, from 0 before it begins to 1 once it's over.
+// How far the stirring or the painting has got, from 0 before it begins to 1 once it's over.
 pub fn progress(of: Phase) -> F64 {
   if @phase != of {
     return if Int(@phase) < Int(of) { 0.0 } else { 1.0 }
   }
 
-  (F64((Clock.now() - @phase_began).ms()) / F64(step_time.ms())).clamp(0.0, 1.0)
+  (F64((Clock.now() - @step_began).ms()) / F64(step_time.ms())).clamp(0.0, 1.0)
 }
 
 pub fn pour(pigment: Pigment) {
-  if @can_pour and @shift.pour(pigment) { sound.plop(@shift.bucket.size) }
+  if @play.pour(pigment) { sound.plop(@shift.bucket.size) }
 }
 
-pub fn take_back(pigment: Pigment) {
-  if @can_pour { @shift.take_back(pigment) }
-}
+pub fn take_back(pigment: Pigment) { @play.take_back(pigment) }
 
-pub fn empty_bucket() {
-  if @can_pour { @shift.empty_bucket() }
-}
+pub fn empty_bucket() { @play.empty_bucket() }
 
 // The recipe is saved before it's stirred, so a reload can't take it back.
 pub action commit() {
   skip if running
 
-  if not @shift.commit() { return }
+  if not @play.commit() { return }
   save()
-  if not motion.is_reduced() {
-    enter(:stirring)
-    await sleep(step_time)
-    enter(:painting)
-    await sleep(step_time)
+  while @is_revealing {
+    @step_began = Clock.now()
+    if not motion.is_reduced() { await sleep(step_time) }
+    @play.finish_step()
   }
 
-  enter(:reviewing)
   sound.announce(verdict(@scores[@shift.at]))
 }
 
-// Once the patch is up, its bucket can be played with.
-pub fn tinker() {
-  if @phase == :reviewing { enter(:tinkering) }
-}
+pub fn tinker() { @play.tinker() }
 
-pub fn review(index: Int) {
-  if not @is_patch_up { return }
-  @shift.revisit(index)
-  enter(:reviewing)
-}
+pub fn review(index: Int) { @play.review(index) }
 
-pub fn move_on() {
-  if not @is_patch_up { return }
-  @shift.next_job()
-  enter(if @shift.is_finished() { :finished } else { :pouring })
-}
+pub fn move_on() { @play.move_on() }

@@ -143,15 +143,13 @@ pub fn Shift.next_job(edit self) {
 }
 
 // Puts a patch's recipe back in the bucket. An earlier job has to wait until they're all done.
-pub fn Shift.revisit(edit self, index: Int) {
-  claim if 0 <= index < @patches.size and (index == old @at or @patches.size == @jobs.size) {
-    @at == index and @bucket == @patches[index]
-  } else {
-    identical(self, old self)
-  }
+pub fn Shift.revisit(edit self, index: Int) -> ignorable Bool {
+  claim result == (0 <= index < @patches.size and (index == old @at or @patches.size == @jobs.size))
+  claim if result { @at == index and @bucket == @patches[index] } else { identical(self, old self) }
 
-  patch = @patches.get(index) else return
-  if index != @at and not @is_finished() { return }
+  patch = @patches.get(index) else return false
+  if index != @at and not @is_finished() { return false }
   @bucket = patch
   @at = index
+  true
 }
