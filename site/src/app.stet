@@ -9,9 +9,25 @@ import ./game
 import ./help_dialog { HelpDialog }
 import ./keys
 import ./logbook_dialog { LogbookDialog }
-import ./rules/storm { name_of }
+import ./rules/job { Job }
+import ./rules/mixing { can_color, swamping_example }
+import ./rules/pigments { Pigment }
+import ./rules/results { results_of, trial_of }
+import ./rules/shift { Shift }
+import ./rules/storm { jobs_after, name_of }
 import ./scene/scene { Scene }
 import ./sound
+
+// No stirring until you commit. Every mixed color, spectrum and score starts from how paints absorb
+// light, so these are the only ways for any view or handler to learn one. The first three don't see
+// the bucket, and each of the others claims to give nothing for a job that hasn't been committed.
+claim never uses Pigment.absorption except [
+  can_color, swamping_example, jobs_after,
+  Shift.stirred, Shift.scores, Shift.patch_color, results_of, trial_of,
+]
+
+// The best recipe stays hidden until then too.
+claim never uses Job.best except [jobs_after, results_of]
 
 type Paper = help | logbook
 

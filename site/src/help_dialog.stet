@@ -3,8 +3,7 @@ import widgets/dialog
 import widgets/shortcuts
 import ./keys
 import ./rules/job { longest_recipe }
-import ./rules/mixing { mix }
-import ./rules/pigments { Pigment }
+import ./rules/mixing { swamping_example }
 
 pub view HelpDialog(on.close) {
   <dialog.Dialog aria-label="How to play" on.close={on.close()}>
@@ -18,10 +17,8 @@ pub view HelpDialog(on.close) {
       "fierce Thunder Blue, with more and more weak Primrose Yellow."
     </p>
     <ol>
-      for yellows in [0, 1, 3, 7, 15] {
-        recipe = [Pigment.thunder] + List.filled(yellows, Pigment.primrose)
-
-        <li><span style.background-color="{mix(recipe)}"></span>"{yellows} yellow"</li>
+      for (yellows, color) in swamping_example() key yellows {
+        <li><span style.background-color="{color}"></span>"{yellows} yellow"</li>
       }
     </ol>
     <ul>

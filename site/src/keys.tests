@@ -1,5 +1,5 @@
 import test_tabs { css }
-import ./helpers { open_still }
+import ./helpers { is_painted, open_still }
 
 with test_tabs
 
@@ -23,4 +23,13 @@ test "the help lists the keys, which do nothing until it's closed" {
     == ["Pour Puddle Blue", "Pour Lime Green", "Take back the last scoop", "Commit and stir"]
   for key in ["1", "escape", "2"] { tab.press(key) }
   expect tab.texts(css("output")) == ["0", "1"]
+}
+
+test "the help shows a fierce blue swamping a weak yellow" {
+  tab = open_still()
+  tab.click("How to play")
+  expect tab.texts(css("dialog ol li"))
+    == ["0 yellow", "1 yellow", "3 yellow", "7 yellow", "15 yellow"]
+  expect is_painted(tab, "dialog ol li:first-child span", "0, 95, 171")
+  expect not is_painted(tab, "dialog ol li:last-child span", "0, 95, 171")
 }

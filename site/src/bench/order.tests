@@ -49,3 +49,17 @@ test "the scoops lie unmixed in the bucket" {
   // The last is what they would make if they were stirred.
   expect seen.has("#3abee8") and seen.has("#7acd52") and not seen.has("#68c668")
 }
+
+test "the page says the same of a right guess as of a wrong one, until it's committed" {
+  (right, wrong) = (open_still(), open_still())
+  for key in ["1", "1", "1", "2"] { right.press(key) }
+  for key in ["2", "2", "2", "1"] { wrong.press(key) }
+  for tab in [right, wrong] { tab.press("t") }
+  expect right.texts(css("output")) == ["3", "1"] and wrong.texts(css("output")) == ["1", "3"]
+  all_else = css("main :not(output, :has(output))")
+  expect right.texts(all_else) == wrong.texts(all_else)
+  expect right.count(css(".recipe, .spectrum")) == 0
+
+  right.press("s")
+  expect right.is_visible("100% · A perfect match") and right.count(css(".recipe, .spectrum")) == 3
+}

@@ -3,34 +3,33 @@ import icons { Icon }
 import ../game
 import ../rules/advice { scoops_of }
 import ../rules/judging { average, verdict }
-import ../rules/mixing { Recipe, can_color, mix }
-import ../rules/note { note_on }
+import ../rules/mixing { can_color }
 import ../rules/pigments { Pigment }
+import ../rules/results { Batch, results_of }
 import ./spectrum { Spectrum }
 
 pub view Report() {
-  job = game.shift.job()
-  patch = game.shift.patches.get(game.shift.at) else return
-  score = job.score(patch)
-  note = note_on(job, patch)
+  results = results_of(game.shift) else return
+  (patch, best, note) = (results.patch, results.best, results.note)
+  cans = game.shift.job().cans
 
   <section class="panel">
     <header>
-      <h2 tabindex="-1" autofocus>"{score}% · {verdict(score).label}"</h2>
+      <h2 tabindex="-1" autofocus>"{patch.score}% · {verdict(patch.score).label}"</h2>
       if game.scores.size > 1 and average(game.scores) is some(so_far) {
         <p>"Your average is {so_far}%."</p>
       }
     </header>
     <div class="findings">
       <div class="recipes">
-        <RecipeCard id="yours" title="Your patch" recipe={patch} cans={job.cans}/>
-        <RecipeCard id="best" title="Best recipe" recipe={job.best} cans={job.cans}/>
+        <RecipeCard id="yours" title="Your patch" batch={patch} cans={cans}/>
+        <RecipeCard id="best" title="Best recipe" batch={best} cans={cans}/>
       </div>
       <aside class="note" aria-label="The foreman's note">
         <h3>{note.headline}</h3>
         <p>{note.detail}</p>
       </aside>
-      <Spectrum mixed={patch} target={job.best}/>
+      <Spectrum mixed={patch} target={best}/>
     </div>
     <footer>
       <button on.click={game.tinker()}>"Tinker with it"</button>
@@ -47,11 +46,12 @@ pub view MoveOn() {
 }
 
 // Every bar has the same length, so that two recipes' proportions can be compared.
-view RecipeCard(title: Str, recipe: Recipe, cans: List<Pigment>, ...div) {
+view RecipeCard(title: Str, batch: Batch, cans: List<Pigment>, ...div) {
+  recipe = batch.recipe
   used = cans.filter(can => recipe.has(can))
 
   <div class="recipe" ...>
-    <div class="swatch" style.background-color="{mix(recipe)}"></div>
+    <div class="swatch" style.background-color="{batch.color}"></div>
     <h3>{title}</h3>
     <div class="bar" aria-hidden="true">
       for i, scoop in recipe.sorted_by(scoop => Int(scoop)) key i {

@@ -1,5 +1,5 @@
 // A chart of the light that a mixture reflects, from violet to red, against the target's.
-import ../rules/mixing { Recipe, spectrum }
+import ../rules/results { Batch }
 
 const width = 150.0
 const height = 100.0
@@ -9,8 +9,7 @@ const hues: List<Literal> = [
   "#7a3fc0", "#3f55e0", "#2aa9d8", "#3fc064", "#d9dc3a", "#f58a2e", "#e5403a", "#b52a35",
 ]
 
-fn points(recipe: Recipe) -> Text {
-  reflected = spectrum(recipe)
+fn points(reflected: [F64]) -> Text {
   step = width / F64(reflected.size - 1)
   List
     .filled_by(reflected.size, i => {
@@ -19,7 +18,7 @@ fn points(recipe: Recipe) -> Text {
     .join(" ")
 }
 
-pub view Spectrum(mixed: Recipe?, target: Recipe) {
+pub view Spectrum(mixed: Batch?, target: Batch) {
   <figure class="spectrum">
     <svg
       viewBox="0 0 {width} {height}"
@@ -33,10 +32,10 @@ pub view Spectrum(mixed: Recipe?, target: Recipe) {
         }
       </linearGradient>
       <rect width={width} height={height} fill="url(#hues)" opacity="0.14"/>
-      if mixed is some(recipe) {
-        <polygon points="0,{height} {points(recipe)} {width},{height}" fill="url(#hues)"/>
+      if mixed is some(batch) {
+        <polygon points="0,{height} {points(batch.reflected)} {width},{height}" fill="url(#hues)"/>
       }
-      <polyline points={points(target)}/>
+      <polyline points={points(target.reflected)}/>
     </svg>
     <figcaption>
       "The light that your mix doesn't absorb. The dotted line is the target's."

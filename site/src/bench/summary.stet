@@ -5,7 +5,6 @@ import ../address
 import ../game
 import ../rules/bands { Band }
 import ../rules/judging { Verdict, average, verdict }
-import ../rules/mixing { mix }
 import ../rules/storm { name_of }
 
 table reference(overall: Verdict) -> Str {
@@ -70,6 +69,7 @@ pub view Summary() {
 // A spot of the patch, on a card of the target.
 view Sample(index: Int) {
   score = game.scores.get(index) else return
+  patch = game.shift.patch_color(index) else return
   job = game.shift.jobs[index]
 
   <button
@@ -78,7 +78,7 @@ view Sample(index: Int) {
     on.click={game.review(index)}
   >
     <span class="target" style.background-color="{job.target}">
-      <span class="patch" style.background-color="{mix(game.shift.patches[index])}"></span>
+      <span class="patch" style.background-color="{patch}"></span>
     </span>
     <strong>"{score}%"</strong>
     <small>{job.band.label}</small>

@@ -1,14 +1,15 @@
 // A committed bucket, which is stirred after every scoop. This is how the paints are learned.
 import ../game
-import ../rules/mixing { Recipe }
+import ../rules/results { results_of, trial_of }
 import ../rules/shift { bucket_size }
 import ./cans { Cans }
 import ./report { MoveOn }
 import ./spectrum { Spectrum }
 
 pub view Tinker() {
-  live job = game.shift.job()
-  live recipe = Recipe.of(game.shift.bucket)
+  live trial = trial_of(game.shift)
+
+  results = results_of(game.shift) else return
 
   <section class="panel">
     <header>
@@ -17,13 +18,13 @@ pub view Tinker() {
     </header>
     <div class="trial">
       <Cans/>
-      <Spectrum mixed={@recipe} target={@job.best}/>
+      <Spectrum mixed={@trial} target={results.best}/>
     </div>
     <footer>
       <p role="status">
-        if @recipe is some(recipe) {
-          "This would score " <strong>"{@job.score(recipe)}%"</strong> "."
-          if recipe.size == bucket_size { " The bucket is full." }
+        if @trial is some(trial) {
+          "This would score " <strong>"{trial.score}%"</strong> "."
+          if trial.recipe.size == bucket_size { " The bucket is full." }
         } else {
           "The bucket is empty."
         }

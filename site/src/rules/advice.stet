@@ -20,13 +20,13 @@ fn excess(pigment: Pigment, recipe: Recipe, best: Recipe) -> Int {
 // that did the most harm, which may be a single scoop of something fierce.
 pub fn underestimated(job: Job, recipe: Recipe) -> Pigment? {
   claim if result is some(pigment) {
-    recipe.has(pigment) and has_larger_share(pigment, recipe, job.best)
+    recipe.has(pigment) and has_larger_share(pigment, recipe, job.best())
   } else {
-    every pigment in recipe { not has_larger_share(pigment, recipe, job.best) }
+    every pigment in recipe { not has_larger_share(pigment, recipe, job.best()) }
   }
 
-  overpoured = recipe.filter(pigment => excess(pigment, recipe, job.best) > 0)
-  overpoured.min_by(pigment => distance(mix(cut_back(pigment, recipe, job.best)), job.target))
+  overpoured = recipe.filter(pigment => excess(pigment, recipe, job.best()) > 0)
+  overpoured.min_by(pigment => distance(mix(cut_back(pigment, recipe, job.best())), job.target))
 }
 
 // The recipe with this pigment at the share that it has in `best`, and the others in the same
@@ -41,10 +41,10 @@ fn cut_back(pigment: Pigment, recipe: Recipe, best: Recipe) -> Recipe {
 
 // The pigment that fell furthest short of its share.
 pub fn crowded_out(job: Job, recipe: Recipe) -> Pigment? {
-  claim if result is some(pigment) { has_larger_share(pigment, job.best, recipe) }
+  claim if result is some(pigment) { has_larger_share(pigment, job.best(), recipe) }
 
-  short = job.best.filter(pigment => excess(pigment, recipe, job.best) < 0)
-  short.min_by(pigment => excess(pigment, recipe, job.best))
+  short = job.best().filter(pigment => excess(pigment, recipe, job.best()) < 0)
+  short.min_by(pigment => excess(pigment, recipe, job.best()))
 }
 
 // How a color differs from the target, as in ["darker", "bluer"], with the largest difference

@@ -11,19 +11,22 @@ pub const longest_recipe = 8
 pub type Job {
   pub readonly band: Band,
   pub readonly cans: List<Pigment>,
-  pub readonly best: Recipe,
+  recipe: Recipe,
   pub readonly target: Color,
 }
   // Every target is made from a whole-number recipe, using the cans on offer.
-  claim @target == mix(@best)
-  claim every scoop in @best { @cans.has(scoop) }
-  claim @best.size <= longest_recipe
+  claim @target == mix(@recipe)
+  claim every scoop in @recipe { @cans.has(scoop) }
+  claim @recipe.size <= longest_recipe
 
 pub fn Job.new(band: Band, cans: [Pigment], best: Recipe) -> Job {
   require best.size <= longest_recipe, best.all(scoop => cans.has(scoop))
 
-  Job { band, cans, best, target: mix(best) }
+  Job { band, cans, recipe: best, target: mix(best) }
 }
+
+// The answer. It's read through a function so that app.stet can claim who calls it.
+pub fn Job.best(self) -> read Recipe { @recipe }
 
 pub fn Job.score(self, recipe: Recipe) -> Score {
   // Any recipe that makes the target's color is perfect, and no other is.

@@ -36,6 +36,13 @@ pub fn mix(scoops: Recipe) -> Color {
 // The paint as it looks in its can.
 pub fn can_color(pigment: Pigment) -> Color { mix([pigment]) }
 
+// The help's example: a scoop of Thunder Blue, with each of these numbers of Primrose Yellow.
+pub fn swamping_example() -> List<(Int, Color)> {
+  [0, 1, 3, 7, 15].map(
+    yellows => (yellows, mix([Pigment.thunder] + List.filled(yellows, Pigment.primrose)))
+  )
+}
+
 proof fn same_murkiness_when_doubled(scoops: Recipe, doubled: Recipe, light: Wavelength) {
   require is_permutation(scoops + scoops, doubled)
   claim murkiness(doubled, light) == murkiness(scoops, light)

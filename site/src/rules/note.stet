@@ -14,7 +14,7 @@ pub spec fn is_fair(note: Note, job: Job, recipe: Recipe) -> Bool {
   } else {
     any pigment in recipe {
       note.headline == "You underestimated {pigment.label}'s strength."
-        and has_larger_share(pigment, recipe, job.best)
+        and has_larger_share(pigment, recipe, job.best())
     }
   }
 }
@@ -23,7 +23,7 @@ pub fn note_on(job: Job, recipe: Recipe) -> Note {
   claim is_fair(result, job, recipe)
 
   culprit = underestimated(job, recipe) else {
-    proof the_same_shares_make_the_same_color(recipe, job.best)
+    proof the_same_shares_make_the_same_color(recipe, job.best())
     return praise(job, recipe)
   }
 
@@ -43,7 +43,7 @@ pub fn note_on(job: Job, recipe: Recipe) -> Note {
 fn praise(job: Job, recipe: Recipe) -> Note {
   Note {
     headline: "Nothing was underestimated.",
-    detail: if recipe.size == job.best.size {
+    detail: if recipe.size == job.best().size {
       "That's the best recipe, scoop for scoop."
     } else {
       "That's the best recipe in a bigger batch, which makes the very same color."
@@ -59,14 +59,14 @@ fn percent(pigment: Pigment, recipe: Recipe) -> Text {
 
 fn too_much(job: Job, recipe: Recipe, culprit: Pigment) -> Text {
   poured = "It was {percent(culprit, recipe)} of your mix"
-  if not job.best.has(culprit) { return "{poured}, and none was needed." }
-  "{poured}, where {percent(culprit, job.best)} would do."
+  if not job.best().has(culprit) { return "{poured}, and none was needed." }
+  "{poured}, where {percent(culprit, job.best())} would do."
 }
 
 fn too_little(job: Job, recipe: Recipe) -> Text {
   short = crowded_out(job, recipe) else return ""
   had = if recipe.has(short) { percent(short, recipe) } else { "none" }
-  " {short.label} needed {percent(short, job.best)}, and got {had}."
+  " {short.label} needed {percent(short, job.best())}, and got {had}."
 }
 
 fn outcome(job: Job, recipe: Recipe) -> Text {

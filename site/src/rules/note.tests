@@ -25,8 +25,8 @@ test "a near miss hardly shows" {
 
 test "the best recipe is praised, and so is twice as much of it" {
   job = green_job()
-  expect note_on(job, job.best.reversed()).detail == "That's the best recipe, scoop for scoop."
-  expect note_on(job, job.best + job.best).detail.contains("a bigger batch")
+  expect note_on(job, job.best().reversed()).detail == "That's the best recipe, scoop for scoop."
+  expect note_on(job, job.best() + job.best()).detail.contains("a bigger batch")
 }
 
 test "another recipe for the same color is perfect, and gets no blame" {

@@ -19,7 +19,7 @@ pub spec fn can_be_poured(scoops: [Pigment], job: Job) -> Bool {
 
 // Nobody is set a gap that the bucket is too small to match.
 pub proof fn the_best_recipe_can_be_poured(job: Job) {
-  claim can_be_poured(job.best, job) and can_be_poured(job.best + job.best, job)
+  claim can_be_poured(job.best(), job) and can_be_poured(job.best() + job.best(), job)
 }
 
 pub type Shift {
@@ -78,7 +78,13 @@ pub fn Shift.scores(self) -> List<Score> {
   List.filled_by(@patches.size, i => @jobs[i].score(@patches[i]))
 }
 
-// The bucket's color once it's stirred. This is the only way that the page learns it.
+pub fn Shift.patch_color(self, index: Int) -> Color? {
+  claim if 0 <= index < @patches.size { result == mix(@patches[index]) } else { result is none }
+
+  mix(try @patches.get(index))
+}
+
+// The bucket's color once it's stirred.
 pub fn Shift.stirred(self) -> Color? {
   // No stirring is allowed until you commit.
   claim if @at >= @patches.size { result is none }

@@ -63,7 +63,10 @@ fn random_recipe(edit rng: Rng, paints: [Pigment]) -> Recipe {
 
 fn is_in_lowest_terms(job: Job) -> Bool {
   var divisor = 0
-  for can in job.cans { divisor = divisor.gcd(job.best.count(scoop => scoop == can)) }
+  for can in job.cans {
+    divisor = divisor.gcd(job.best().count(scoop => scoop == can))
+  }
+
   divisor == 1
 }
 
@@ -71,7 +74,7 @@ fn is_in_lowest_terms(job: Job) -> Bool {
 fn takes_thought(job: Job) -> Bool {
   job.score(copy job.cans) < lazy_limit
     and job.cans.all(can => job.score([can]) < lazy_limit)
-    and job.best.all(paint => job.score(job.best.filter(scoop => scoop != paint)) < lazy_limit)
+    and job.best().all(paint => job.score(job.best().filter(scoop => scoop != paint)) < lazy_limit)
 }
 
 const names = [

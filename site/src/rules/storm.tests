@@ -9,16 +9,16 @@ test "the jobs get harder, and none is solved by one can or by one scoop of each
 ) {
   jobs = jobs_after(storm)
   expect jobs.map(job => Set.of(job.cans).size) == [2, 3, 3, 3, 4, 4, 5]
-  expect jobs.map(job => Set.of(job.best).size) == [2, 2, 2, 3, 3, 3, 3]
+  expect jobs.map(job => Set.of(job.best()).size) == [2, 2, 2, 3, 3, 3, 3]
   for job in jobs {
-    expect job.score(job.best) == 100
+    expect job.score(job.best()) == 100
     expect job.score(job.cans) < 90 and job.cans.all(can => job.score([can]) < 90)
   }
 }
 
 test "a best recipe can't be made with fewer scoops in the same proportions" (storm: StormNumber) {
   for job in jobs_after(storm) {
-    counts = job.cans.map(can => job.best.count(scoop => scoop == can))
+    counts = job.cans.map(can => job.best().count(scoop => scoop == can))
     for divisor in 2..=4 { expect counts.any(count => count % divisor != 0) }
   }
 }

@@ -5,7 +5,7 @@ import ../game
 import ../motion { Ticker }
 import ../pen { Pen, Point, between, eased, start_frame }
 import ../rules/judging { Score, average, verdict }
-import ../rules/mixing { can_color, mix }
+import ../rules/mixing { can_color }
 import ./crew { draw_crew }
 import ./crowd { draw_crowd, remark }
 import ./land { draw_land }
@@ -57,7 +57,7 @@ fn draw(pen: Pen, stage: Stage, roller: Point) {
 
 fn paint_on_roller() -> Color? {
   if game.progress(:stirring) < 1.0 { return none }
-  mix(try game.shift.patches.get(game.shift.at))
+  game.shift.patch_color(game.shift.at)
 }
 
 fn covered() -> F64 { eased(game.progress(:painting)) }
@@ -67,7 +67,7 @@ fn stripes() -> List<Stripe> {
   List.filled_by(shift.jobs.size, i => Stripe {
     band: shift.jobs[i].band,
     color: shift.jobs[i].target,
-    patch: shift.patches.get(i).map(patch => mix(patch)),
+    patch: shift.patch_color(i),
     covered: if i == shift.at { covered() } else { 1.0 },
     is_next: i == shift.at and covered() == 0.0,
   })
