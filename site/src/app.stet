@@ -10,6 +10,7 @@ import ./help_dialog { HelpDialog }
 import ./keys
 import ./logbook_dialog { LogbookDialog }
 import ./rules/job { Job }
+import ./rules/logbook { Logbook }
 import ./rules/mixing { can_color, swamping_example }
 import ./rules/pigments { Pigment }
 import ./rules/results { results_of, trial_of }
@@ -28,6 +29,14 @@ claim never uses Pigment.absorption except [
 
 // The best recipe stays hidden until then too.
 claim never uses Job.best except [jobs_after, results_of]
+
+// Nothing gets round those by committing a copy of the shift, or making up one that has a patch.
+claim never uses Shift.commit except [game.commit_and_save]
+claim never uses Shift.new except [Logbook.resume]
+claim never uses Logbook.record except [game.commit_and_save]
+
+// Nothing else is written to the browser, so a saved patch can't be wiped to get another guess.
+claim never uses Storage.set except [game.commit_and_save, sound.toggle]
 
 type Paper = help | logbook
 

@@ -38,9 +38,12 @@ fn start(number: StormNumber) {
   @play = Play(@logbook.resume(number, jobs_after(number)))
 }
 
-fn save() {
+// The recipe is saved before it's stirred, so a reload can't take it back.
+fn commit_and_save() -> Bool {
+  if not @play.commit() { return false }
   (number, work, day) = (@storm, @shift, address.local_date())
   @saved.change(it => it.record(number, work, day))
+  true
 }
 
 // How far the stirring or the painting has got, from 0 before it begins to 1 once it's over.
@@ -60,12 +63,10 @@ pub fn take_back(pigment: Pigment) { @play.take_back(pigment) }
 
 pub fn empty_bucket() { @play.empty_bucket() }
 
-// The recipe is saved before it's stirred, so a reload can't take it back.
 pub action commit() {
   skip if running
 
-  if not @play.commit() { return }
-  save()
+  if not commit_and_save() { return }
   while @is_revealing {
     @step_began = Clock.now()
     if not motion.is_reduced() { await sleep(step_time) }

@@ -44,6 +44,58 @@ test "the game goes on if nothing can be saved" {
   expect tab.is_visible("Gap 3 of 7")
 }
 
+test "if a patch can't be saved the player is told, and only a reload gives another guess" {
+  set_time_limit(2m)
+  tab = open_still()
+  tab.set_storage_full(true)
+  patch_lazily(tab, 1)
+  expect tab.is_visible("Your changes couldn't be saved on this device.")
+  tab.click("Logbook")
+  tab.click("Another storm")
+  tab.back()
+  expect tab.is_visible("Gap 2 of 7")
+  tab.reload()
+  expect tab.is_visible("Gap 1 of 7")
+}
+
+test "a patch that couldn't be saved is saved with the next one" {
+  set_time_limit(2m)
+  tab = open_still()
+  tab.set_storage_full(true)
+  patch_lazily(tab, 1)
+  tab.set_storage_full(false)
+  for key in ["3", "s"] { tab.press(key) }
+  tab.reload()
+  expect tab.is_visible("Gap 3 of 7")
+}
+
+// One scoop of Lime Green for storm 1's first gap, as the page has always saved it.
+const saved_lime = `{"entries":[[1,{"patches":[["lime"]],"average":66,"day":"2027-01-08"}]]}`
+
+test "a tab that slept through another's patch can't replace it, and shows no second score" {
+  set_time_limit(2m)
+  tab = open_still()
+  helpers.pour(tab, "Puddle Blue", 3)
+  helpers.pour(tab, "Lime Green")
+  tab.store(:local, "logbook", saved_lime, is_heard: false)
+  expect tab.is_visible("Gap 1 of 7")
+  always(() => not tab.is_visible("100% · A perfect match"), () => tab.click("Commit and stir"))
+  expect tab.is_visible("Gap 2 of 7") and tab.stored(:local, "logbook") == saved_lime
+  for key in ["3", "s"] { tab.press(key) }
+  expect tab.is_visible("Your average is 76%.")
+}
+
+test "two tabs on different storms keep each other's patches" {
+  set_time_limit(2m)
+  tab = open_still("/?storm=2")
+  tab.store(:local, "logbook", saved_lime, is_heard: false)
+  for key in ["1", "s"] { tab.press(key) }
+  for storm in [1, 2] {
+    tab.visit("/?storm={storm}")
+    expect tab.is_visible("Gap 2 of 7")
+  }
+}
+
 test "a logbook that's been damaged is passed over" {
   set_time_limit(2m)
   tab = open_still()
