@@ -20,7 +20,8 @@ pub type Job {
   claim @recipe.size <= longest_recipe
 
 pub fn Job.new(band: Band, cans: [Pigment], best: Recipe) -> Job {
-  require best.size <= longest_recipe, best.all(scoop => cans.has(scoop))
+  proved require best.size <= longest_recipe, best.all(scoop => cans.has(scoop))
+  claim result.band == band and result.cans == cans and result.best() == best
 
   Job { band, cans, recipe: best, target: mix(best) }
 }

@@ -24,14 +24,25 @@ const difficulties = [
 const lazy_limit = 88
 
 pub fn jobs_after(storm: StormNumber) -> List<Job> {
+  // There's one gap in each band.
+  claim is_permutation(result.map(job => job.band), Band.all)
+
   var rng = random.new(storm)
   var jobs = List<Job>()
-  for i, band in order_of_work(edit rng) { jobs.push(find_job(edit rng, band, difficulties[i])) }
+  bands = order_of_work(edit rng)
+  for i, band in bands {
+    invariant jobs.map(job => job.band) == bands[..i]
+
+    jobs.push(find_job(edit rng, band, difficulties[i]))
+  }
+
   jobs
 }
 
 // Everyone has mixed a green, an orange and a violet, so those come first.
 fn order_of_work(edit rng: Rng) -> List<Band> {
+  claim is_permutation(result, Band.all)
+
   var familiar: List<Band> = [:green, :orange, :violet]
   var others: List<Band> = [:red, :yellow, :blue, :indigo]
   rng.shuffle(edit familiar)
@@ -42,6 +53,8 @@ fn order_of_work(edit rng: Rng) -> List<Band> {
 // Tries recipes at random, which takes a few hundred tries. Starting from the recipe is what makes
 // every target possible.
 fn find_job(edit rng: Rng, band: Band, difficulty: Difficulty) -> Job {
+  claim result.band == band
+
   loop {
     cans = rng.sample(Pigment.all, difficulty.paints + difficulty.spares)
     best = random_recipe(edit rng, cans[..difficulty.paints])
