@@ -19,6 +19,8 @@ fn excess(pigment: Pigment, recipe: Recipe, best: Recipe) -> Int {
 // The pigment whose strength was underestimated. Of those that were poured too freely, it's the one
 // that did the most harm, which may be a single scoop of something fierce.
 pub fn underestimated(job: Job, recipe: Recipe) -> Pigment? {
+  require recipe.size * job.best().size <= 10_000
+  claim never panics
   claim if result is some(pigment) {
     recipe.has(pigment) and has_larger_share(pigment, recipe, job.best())
   } else {
@@ -32,11 +34,17 @@ pub fn underestimated(job: Job, recipe: Recipe) -> Pigment? {
 // The recipe with this pigment at the share that it has in `best`, and the others in the same
 // proportions to each other as before.
 fn cut_back(pigment: Pigment, recipe: Recipe, best: Recipe) -> Recipe {
+  // The result has to be short enough for a Recipe. Any that fits the bucket is far within this.
+  require recipe.size * best.size <= 10_000
+  claim never panics
+
   others = recipe.filter(scoop => scoop != pigment)
   if others.is_empty() { return recipe }
   wanted = scoops_of(best, pigment)
-  others.flat_map(scoop => List.filled(best.size - wanted, scoop))
-    + List.filled(wanted * others.size, pigment)
+  copies: Size = best.size - wanted
+  kept = others.flat_map(scoop => List.filled(copies, scoop))
+  prove kept.size + wanted * others.size == best.size * others.size
+  kept + List.filled(wanted * others.size, pigment)
 }
 
 // The pigment that fell furthest short of its share.

@@ -25,6 +25,7 @@ fn stir(recipe: Recipe, job: Job) -> Batch {
 // The patch for the job on the bench, beside the best recipe.
 pub fn results_of(shift: Shift) -> Results? {
   spec job = shift.jobs[shift.at]
+  claim never panics
   claim (result is none) == (shift.at >= shift.patches.size)
   claim if result is some(shown) {
     is_made_from(shown.patch, shift.patches[shift.at], job)
@@ -45,6 +46,7 @@ pub fn results_of(shift: Shift) -> Results? {
 
 // What's in the bucket now, for tinkering with.
 pub fn trial_of(shift: Shift) -> Batch? {
+  claim never panics
   claim (result is none) == (shift.at >= shift.patches.size or shift.bucket.is_empty())
   claim if result is some(trial) { is_made_from(trial, shift.bucket, shift.jobs[shift.at]) }
 
