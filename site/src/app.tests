@@ -1,4 +1,4 @@
-import test_tabs { css, open_blank_tab }
+import test_tabs { css, open_blank_tab, wait }
 import ./helpers { open_still, patch_lazily }
 
 with test_tabs
@@ -86,4 +86,19 @@ test "today's storm goes by the player's own calendar" {
   hour = Clock.now().ms() / 3_600_000
   expect todays_number_in("Pacific/Kiritimati") == (hour + 14) / 24
   expect todays_number_in("Pacific/Pago_Pago") == (hour - 11) / 24
+}
+
+test "midnight doesn't take today's storm away, though the logbook leads to the new one" {
+  set_time_limit(2m)
+  tab = open_still("/")
+  today = Clock.now().ms() / 86_400_000
+  tab.press("1")
+  tab.hide()
+  wait(24h)
+  tab.show()
+  tab.press("1")
+  expect tab.texts(css("hgroup p"))[0].ends_with("No. {today}") and tab.is_visible("2 of 16 scoops")
+  tab.click("Logbook")
+  tab.click("Today's storm")
+  expect tab.texts(css("hgroup p"))[0].ends_with("No. {today + 1}")
 }

@@ -14,6 +14,13 @@ test "a reload keeps the patches that are up" {
   expect tab.is_visible("Your average is 64%.")
 }
 
+test "a reload empties a bucket that hasn't been committed, and doesn't use up the guess" {
+  tab = open_still()
+  helpers.pour(tab, "Lime Green")
+  tab.reload()
+  expect tab.is_visible("Gap 1 of 7") and tab.texts(css("output")) == ["0", "0"]
+}
+
 test "a reload in the middle of the stirring doesn't give a second guess" {
   tab = open_tab("/?storm=1")
   tab.set_frame_rate(4)

@@ -1,5 +1,5 @@
-import test_tabs { css }
-import ../helpers { open_still, patch_lazily, pour, rainbow_color, wait_for_a_frame }
+import test_tabs { BrowserTab, css, wait }
+import ../helpers { color_in, open_still, patch_lazily, pour, rainbow_color, wait_for_a_frame }
 
 with test_tabs
 
@@ -31,4 +31,21 @@ test "the gap that's being worked on is outlined, and no other" {
   wait_for_a_frame()
   expect rainbow_color(tab, -2.0, 331.5) == "#ffdb7b"
     and rainbow_color(tab, 22.0, 385.5) != "#e35861"
+}
+
+// This is the height of the clouds, which drift.
+fn colors_across_the_sky(tab: BrowserTab) -> List<Text> {
+  List.filled_by(30, i => color_in(tab, css("#scene"), (F64(i) + 0.5) / 30.0, 0.35))
+}
+
+test "the scene holds still just when the device asks for less motion" {
+  set_time_limit(2m)
+  tab = open_still()
+  wait_for_a_frame()
+  before = colors_across_the_sky(tab)
+  wait(3s)
+  expect colors_across_the_sky(tab) == before
+  tab.set_reduced_motion(false)
+  wait(3s)
+  expect colors_across_the_sky(tab) != before
 }
