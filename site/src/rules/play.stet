@@ -50,10 +50,22 @@ pub fn Play.pour(edit self, pigment: Pigment) -> ignorable Bool {
 }
 
 pub fn Play.take_back(edit self, pigment: Pigment) {
+  claim if @phase is :pouring | :tinkering and (old @shift.bucket).has(pigment) {
+    is_permutation(@shift.bucket + [pigment], old @shift.bucket)
+  } else {
+    @shift.bucket == old @shift.bucket
+  }
+
   if @can_pour() { @shift.take_back(pigment) }
 }
 
 pub fn Play.empty_bucket(edit self) {
+  claim if @phase is :pouring | :tinkering {
+    @shift.bucket.is_empty()
+  } else {
+    identical(self, old self)
+  }
+
   if @can_pour() { @shift.empty_bucket() }
 }
 
