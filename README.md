@@ -15,22 +15,38 @@ It's written in Stet, whose pages are experimental. It has only been tried in Ch
 
 These are proved, for the code in site/src/rules:
 
-- **Every target is made from a whole-number recipe using the cans on offer.** That recipe has 8 scoops at most, and the bucket has room to double it.
-- **The order of pouring never matters,** and **doubling every scoop gives the same color,** exactly. That covers batches of up to 10,000 scoops, and a bucket holds 16.
-- **A recipe is judged by the color that it makes.** Two recipes that make the same color get the same score, which is 100 just when that's the target's color.
-- **No stirring until you commit.** The bucket doesn't give out its mixed color before then, and no earlier job can be brought back while another is waiting.
-- **A patch is what was in the bucket,** and comes only from the cans on offer. Pouring, tinkering, moving on and looking back don't change it.
-- **The note only blames a pigment that you poured,** and whose share was larger than in the best recipe.
+- **Every target is made from a whole-number recipe using the cans on offer.** That recipe has 8 scoops at most, and the bucket has room to double it. A storm has one gap in each band.
+- **The order of pouring never matters,** and **doubling every scoop gives the same color,** exactly. So does any batch with the same proportions. That covers batches of up to 10,000 scoops, and a bucket holds 16.
+- **A recipe is judged by the color that it makes.** Two recipes that make the same color get the same score, which is 100 just when that's the target's color. A rainbow's score is the mean, rounded down, so it's 100 just when every patch's is.
+- **No stirring until you commit.** Until then, the rules give out no color, spectrum, score or note for the bucket, and no best recipe. Stirring, painting, the report and tinkering all come after a commit, and no earlier job can be brought back while another is waiting.
+- **After a commit there's always a report,** which has the patch's own color and score beside a best recipe that scores 100.
+- **The note blames a pigment just when the patch is off color.** Its headline names one that you poured, and whose share was larger than in the best recipe.
+- **A patch is what was in the bucket,** and comes only from the cans on offer. Pouring adds one scoop, and taking a paint back removes one scoop of it and nothing else. Once a patch is up, nothing in the shift changes it.
+- **The first patch in a gap is the one that the logbook keeps.** It takes every new patch that doesn't clash with one that it has, and leaves other storms alone. Going back to a storm restores all of its saved patches, up to any that couldn't have been poured from its cans.
+
+The compiler checks these for the whole page, by the claims at the top of site/src/app.stet:
+
+- No view or handler can mix paints or read a best recipe, except through the rules above. The only other mixed colors that it can get are the targets, and the five fixed examples in the help.
+- There's one way to commit, and only that and the mute button write to the browser's storage.
+
+The proofs stop at the values that the rules hand over. None says what a view draws, or that the browser keeps what it's given. They take it that Stet's vars and views work as documented.
 
 These are only tested:
 
 - The colors themselves. Paints mix by Kubelka and Munk's law at 16 wavelengths, with invented curves, and a few mixtures are compared with a separate calculation.
-- Scores below 100, which of several overpoured pigments is blamed, and the note's words.
-- That the search for a storm's jobs ends, with colors that look like a rainbow, and none that one can or one scoop of each would nearly match. Each recipe that it tries is checked against its cans as the job is made.
+- Scores below 100, which of several overpoured pigments is blamed, and the note's words below its headline.
+- That the search for a storm's jobs ends, with colors that look like a rainbow, and none that one can or one scoop of each would nearly match. The tests try a sample. In one run by hand, the search ended for all 999,999 storms.
+- That a number always gives the same storm. The bands, targets, cans and best recipes of 600 are pinned, including each daily storm of 2027.
 - That the page shows what the rules work out, and draws the scoops unmixed. The tests read back its text, its chart and its canvases' pixels.
-- That patches outlast a reload, and that a reload or a second tab doesn't give a second guess.
+- That a commit is saved under the right storm before it's stirred, and that a reload or a second tab then doesn't give a second guess.
 
-Nothing checks how the sounds sound.
+Nothing checks how the sounds sound, or that the page stays light.
+
+### Where one try isn't enforced
+
+- **If the browser can't save, a reload does give a second guess.** The page says that the save failed, and the game goes on. The patch is kept until the reload, and is saved with the next one if there's room by then.
+- So do another browser, a private window, and clearing or editing what's saved. A browser that's killed can lose its last minute of saves, and if two tabs commit within a few milliseconds, one patch may be lost.
+- Every answer is worked out in the browser, so it's hidden from the screen and not from someone with a debugger. Paints are also the same in every storm, so they can be tried out in any finished gap that has those cans.
 
 ## Choices that the brief left open
 
@@ -42,6 +58,6 @@ Nothing checks how the sounds sound.
 
 ## The code
 
-In site/src, rules/ has the paints, the storms and the judging, with no vars or views. game.stet has the state, scene/ draws the landscape, and bench/ has the controls and reports.
+In site/src, rules/ has the paints, the storms, the judging and the phases of play, with no vars or views. A view gets a stirred batch or a best recipe from rules/results.stet. game.stet has the state, scene/ draws the landscape, and bench/ has the controls and reports.
 
 The page uses Stet's look, icons, dialogs, toasts, shortcuts and data table. A recipe is shown as a bar of scoops, and the finished rainbow as a row of swatches, so neither is a table.
