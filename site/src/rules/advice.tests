@@ -17,6 +17,12 @@ test "the blame goes to the paint that did most harm, and not to the most scoops
   expect underestimated(green_job(), recipe) == :soot
 }
 
+test "black is blamed for a dark gray patch, and not the white that was nearly right" {
+  best = scoops([(5, :cloud), (1, :primrose), (1, :thunder)])
+  job = Job(:blue, [:cloud, :soot, :primrose, :thunder], best)
+  expect underestimated(job, scoops([(3, :cloud), (1, :soot)])) == :soot
+}
+
 test "a single paint takes all the blame" {
   expect underestimated(green_job(), [:cloud, :cloud]) == :cloud
 }
