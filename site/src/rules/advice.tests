@@ -1,4 +1,5 @@
-import ./helpers { green_job, scoops }
+import ./helpers { every_recipe, green_job, scoops }
+import ./storm { jobs_after }
 
 test "a strong blue that swamped a weak yellow was underestimated" {
   recipe = scoops([(3, :primrose), (1, :thunder)])
@@ -40,6 +41,40 @@ test "every patch that's off color has a paint to blame, and one that it lacked"
   if green_job().score(recipe) == 100 { return }
   expect underestimated(green_job(), recipe) is not none
   expect crowded_out(green_job(), recipe) is not none
+}
+
+// What the best recipe would score if its only fault were too much of this paint. Scoops of it are
+// added to a large batch, until it has the share that it has in `recipe`.
+fn score_of_one_mistake(job: Job, recipe: Recipe, pigment: Pigment) -> Int {
+  if recipe.all(scoop => scoop == pigment) { return job.score(recipe) }
+  var batch = job.best().flat_map(scoop => List.filled(10, scoop))
+  while scoops_of(batch, pigment) * recipe.size < scoops_of(recipe, pigment) * batch.size {
+    batch.push(pigment)
+  }
+
+  job.score(batch)
+}
+
+test "an eyesore isn't blamed on a slip that nobody would see, if it had a real mistake" {
+  for job in jobs_after(each(1..=12)) {
+    for recipe in every_recipe(job.cans, 6).filter(recipe => job.score(recipe) < 50) {
+      culprit = underestimated(job, recipe) else panic("an eyesore is off color")
+      if job.cans.any(can => score_of_one_mistake(job, recipe, can) < 50) {
+        expect score_of_one_mistake(job, recipe, culprit) < 90
+      }
+    }
+  }
+}
+
+test "white isn't blamed for a patch that's too dark, if there was too much of anything else" {
+  for job in jobs_after(each(1..=12)) {
+    for recipe in every_recipe(job.cans, 6) {
+      is_too_dark = differences(mix(recipe), job.target).has("darker")
+      if is_too_dark and underestimated(job, recipe) == :cloud {
+        expect recipe.all(scoop => scoop == :cloud or excess(scoop, recipe, job.best()) <= 0)
+      }
+    }
+  }
 }
 
 fn shade(lightness: F64, chroma: F64, hue: F64) -> Color {

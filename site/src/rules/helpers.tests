@@ -10,3 +10,15 @@ pub fn scoops(amounts: [(Int, Pigment)]) -> List<Pigment> {
 pub fn green_job() -> Job {
   Job(:green, [:cloud, :soot, :primrose, :thunder], scoops([(7, :primrose), (1, :thunder)]))
 }
+
+// Every recipe of up to this many scoops from the cans, leaving order aside.
+pub fn every_recipe(cans: [Pigment], most: Int) -> List<List<Pigment>> {
+  var found: List<List<Pigment>> = [[]]
+  for can in cans {
+    found = found.flat_map(
+      start => List.filled_by(most - start.size + 1, count => start + List.filled(count, can))
+    )
+  }
+
+  found.filter(recipe => not recipe.is_empty())
+}
