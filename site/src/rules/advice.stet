@@ -2,7 +2,7 @@
 import colors { Color }
 import ./bands { shade_of }
 import ./job { Job }
-import ./judging { distance }
+import ./judging { offset }
 import ./mixing { Recipe, has_larger_share, mix }
 import ./pigments { Pigment }
 
@@ -28,22 +28,34 @@ pub fn underestimated(job: Job, recipe: Recipe) -> Pigment? {
   }
 
   overpoured = recipe.filter(pigment => excess(pigment, recipe, job.best()) > 0)
-  overpoured.min_by(pigment => distance(mix(cut_back(pigment, recipe, job.best())), job.target))
+  overpoured.max_by(pigment => harm(pigment, job, recipe))
 }
 
-// The recipe with this pigment at the share that it has in `best`, and the others in the same
+// How far too much of this pigment, with nothing else wrong, would pull the target the way that the
+// patch went. Taking it out of the patch wouldn't show that, as other mistakes would take its
+// place.
+fn harm(pigment: Pigment, job: Job, recipe: Recipe) -> F64 {
+  require recipe.size * job.best().size <= 10_000
+  claim never panics
+
+  alone = offset(mix(with_share(pigment, job.best(), recipe)), job.target)
+  whole = offset(mix(recipe), job.target)
+  alone.0 * whole.0 + alone.1 * whole.1 + alone.2 * whole.2
+}
+
+// The recipe with this pigment at the share that it has in `model`, and the others in the same
 // proportions to each other as before.
-fn cut_back(pigment: Pigment, recipe: Recipe, best: Recipe) -> Recipe {
+fn with_share(pigment: Pigment, recipe: Recipe, model: Recipe) -> Recipe {
   // The result has to be short enough for a Recipe. Any that fits the bucket is far within this.
-  require recipe.size * best.size <= 10_000
+  require recipe.size * model.size <= 10_000
   claim never panics
 
   others = recipe.filter(scoop => scoop != pigment)
   if others.is_empty() { return recipe }
-  wanted = scoops_of(best, pigment)
-  copies: Size = best.size - wanted
+  wanted = scoops_of(model, pigment)
+  copies: Size = model.size - wanted
   kept = others.flat_map(scoop => List.filled(copies, scoop))
-  prove kept.size + wanted * others.size == best.size * others.size
+  prove kept.size + wanted * others.size == model.size * others.size
   kept + List.filled(wanted * others.size, pigment)
 }
 

@@ -69,9 +69,9 @@ test "an eyesore isn't blamed on a slip that nobody would see, if it had a real 
 test "white isn't blamed for a patch that's too dark, if there was too much of anything else" {
   for job in jobs_after(each(1..=12)) {
     for recipe in every_recipe(job.cans, 6) {
-      is_too_dark = differences(mix(recipe), job.target).has("darker")
-      if is_too_dark and underestimated(job, recipe) == :cloud {
-        expect recipe.all(scoop => scoop == :cloud or excess(scoop, recipe, job.best()) <= 0)
+      if not differences(mix(recipe), job.target).has("darker") { continue }
+      if recipe.any(scoop => scoop != :cloud and excess(scoop, recipe, job.best()) > 0) {
+        expect underestimated(job, recipe) != :cloud
       }
     }
   }

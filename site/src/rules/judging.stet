@@ -6,11 +6,17 @@ pub type Score = Int where 0 <= it <= 100
 // A difference of 0.02 in Oklab is about the least that people notice, and costs 10 points.
 const points_per_distance = 500.0
 
+// How far a color is from the target, along each of Oklab's axes.
+pub fn offset(made: Color, target: Color) -> (F64, F64, F64) {
+  (lightness, a, b) = made.to_oklab()
+  (target_lightness, target_a, target_b) = target.to_oklab()
+  (lightness - target_lightness, a - target_a, b - target_b)
+}
+
 // How different two colors look.
-pub fn distance(first: Color, second: Color) -> F64 {
-  (lightness, a, b) = first.to_oklab()
-  (other_lightness, other_a, other_b) = second.to_oklab()
-  (lightness - other_lightness).hypot((a - other_a).hypot(b - other_b))
+fn distance(made: Color, target: Color) -> F64 {
+  (lightness, a, b) = offset(made, target)
+  lightness.hypot(a.hypot(b))
 }
 
 pub fn score(made: Color, target: Color) -> Score {
