@@ -94,3 +94,8 @@ test "a hue is followed past the end of the circle" {
   expect differences(shade(0.6, 0.15, 350.0), shade(0.6, 0.15, 20.0)) == ["more purple"]
   expect differences(shade(0.6, 0.15, 5.0), shade(0.6, 0.15, 314.0)) == ["redder"]
 }
+
+test "a red patch on a blue band isn't called bluer, nor a blue one on an orange band redder" {
+  expect differences(mix([:poppy]), colors.rgb(0, 129, 183))[0] == "redder"
+  expect differences(mix([:thunder]), colors.rgb(255, 174, 110))[0] == "bluer"
+}
