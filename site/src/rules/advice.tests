@@ -99,3 +99,38 @@ test "a red patch on a blue band isn't called bluer, nor a blue one on an orange
   expect differences(mix([:poppy]), colors.rgb(0, 129, 183))[0] == "redder"
   expect differences(mix([:thunder]), colors.rgb(255, 174, 110))[0] == "bluer"
 }
+
+// The paint that each of the note's words for a hue brings to mind.
+const namesakes: List<(Text, Pigment)> = [
+  ("redder", :poppy), ("yellower", :primrose), ("greener", :lime), ("bluer", :thunder),
+  ("more purple", :plum),
+]
+
+fn degrees_between(first: Color, second: Color) -> F64 {
+  (shade_of(first).hue - shade_of(second).hue).to_radians().cos().acos().to_degrees()
+}
+
+test "a patch of a plain color is called by that color, on a target of any other" {
+  for (word, paint) in namesakes {
+    for hue in 0..360 {
+      target = shade(0.7, 0.11, F64(hue))
+      if degrees_between(mix([paint]), target) > 30.0 {
+        expect differences(mix([paint]), target).has(word)
+      }
+    }
+  }
+}
+
+// A paint's hue may be a little off the one that its word stands for, so there's some leeway.
+test "a patch is never said to lean toward a color that it has moved away from" {
+  for (word, paint) in namesakes {
+    for made_hue in 0..360 by 5 {
+      for target_hue in 0..360 by 5 {
+        (made, target) = (shade(0.7, 0.11, F64(made_hue)), shade(0.7, 0.11, F64(target_hue)))
+        if differences(made, target).has(word) {
+          expect degrees_between(made, mix([paint])) < degrees_between(target, mix([paint])) + 25.0
+        }
+      }
+    }
+  }
+}
