@@ -32,8 +32,7 @@ pub fn underestimated(job: Job, recipe: Recipe) -> Pigment? {
 }
 
 // How far too much of this pigment, with nothing else wrong, would pull the target the way that the
-// patch went. Taking it out of the patch wouldn't show that, as other mistakes would take its
-// place.
+// patch went. Taking it out of the patch wouldn't tell, as other mistakes would take its place.
 fn harm(pigment: Pigment, job: Job, recipe: Recipe) -> F64 {
   require recipe.size * job.best().size <= 10_000
   claim never panics
@@ -73,19 +72,23 @@ pub fn differences(made: Color, target: Color) -> List<Text> {
   (shade, wanted) = (shade_of(made), shade_of(target))
   lighter = shade.lightness - wanted.lightness
   brighter = shade.chroma - wanted.chroma
-  turn = (shade.hue - wanted.hue + 180.0).floor_mod(360.0) - 180.0
+  turn = degrees_apart(shade.hue, wanted.hue).to_radians()
   found: List<(F64, Text)> = [
     (lighter.abs(), if lighter > 0.0 { "lighter" } else { "darker" }),
     (brighter.abs(), if brighter > 0.0 { "more vivid" } else { "duller" }),
-    (turn.abs().to_radians() * min(shade.chroma, wanted.chroma), leaning(wanted.hue, turn)),
+    (turn * min(shade.chroma, wanted.chroma), leaning(shade.hue, wanted.hue)),
   ]
   found.filter(((size, _)) => size >= least_seen).sorted_by(((size, _)) => -size).map(it => it.1)
 }
 
 const least_seen = 0.015
 
-// Names the next primary color round the hue circle, in the direction of the turn.
-fn leaning(hue: F64, turn: F64) -> Text {
+fn degrees_apart(hue: F64, other: F64) -> F64 {
+  ((hue - other + 180.0).floor_mod(360.0) - 180.0).abs()
+}
+
+// Of the primary colors that a hue is nearer to than the wanted one is, this names the nearest.
+fn leaning(hue: F64, wanted: F64) -> Text {
   primaries: List<(F64, Text)> = [
     (25.0, "redder"),
     (100.0, "yellower"),
@@ -94,8 +97,13 @@ fn leaning(hue: F64, turn: F64) -> Text {
     (312.0, "more purple"),
   ]
 
-  // Looking a little way ahead keeps a green from being called greener.
-  start = hue + 15.0.copysign(turn)
-  next = primaries.min_by(((at, _)) => ((at - start) * turn.sign()).floor_mod(360.0))
-  (next else panic("there are five primaries")).1
+  nearest = primaries.min_by(((at, _)) => {
+    (from_hue, from_wanted) = (degrees_apart(hue, at), degrees_apart(wanted, at))
+
+    // The target's own color goes last too, so that a green isn't called greener.
+    goes_last = from_hue > from_wanted or from_wanted <= 15.0
+    (goes_last, from_hue)
+  })
+
+  (nearest else panic("there are five primaries")).1
 }
