@@ -12,7 +12,10 @@ import ./sound
 // How long the stirring takes, and then the painting.
 const step_time = 1.4s
 
-live saved = storage.slot("logbook", Logbook())
+// `:unsent` is the area that outlasts a killed browser. A logbook that an earlier build kept in the
+// usual area stands in until the first save, which carries it over.
+live earlier = storage.slot("logbook", Logbook())
+live saved = storage.slot("logbook", @earlier.value, area: :unsent)
 pub live logbook = @saved.value
 
 pub var storm = address.storm

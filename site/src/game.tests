@@ -79,15 +79,32 @@ test "a patch that couldn't be saved is saved with the next one" {
 // One scoop of Lime Green for storm 1's first gap, as the page has always saved it.
 const saved_lime = `{"entries":[[1,{"patches":[["lime"]],"average":66,"day":"2027-01-08"}]]}`
 
+test "an earlier build's logbook is carried over, whichever storm is patched next" {
+  set_time_limit(2m)
+  tab = open_still()
+  tab.store(:local, "logbook", saved_lime)
+  tab.reload()
+  expect tab.is_visible("Gap 2 of 7")
+  tab.visit("/?storm=2")
+  for key in ["1", "s"] { tab.press(key) }
+  expect tab.stored(:local, "logbook") == saved_lime
+  tab.store(:local, "logbook", none)
+  for storm in [1, 2] {
+    tab.visit("/?storm={storm}")
+    tab.reload()
+    expect tab.is_visible("Gap 2 of 7")
+  }
+}
+
 test "a tab that slept through another's patch can't replace it, and shows no second score" {
   set_time_limit(2m)
   tab = open_still()
   helpers.pour(tab, "Puddle Blue", 3)
   helpers.pour(tab, "Lime Green")
-  tab.store(:local, "logbook", saved_lime, is_heard: false)
+  tab.store(:unsent, "logbook", saved_lime, is_heard: false)
   expect tab.is_visible("Gap 1 of 7")
   always(() => not tab.is_visible("100% · A perfect match"), () => tab.click("Commit and stir"))
-  expect tab.is_visible("Gap 2 of 7") and tab.stored(:local, "logbook") == saved_lime
+  expect tab.is_visible("Gap 2 of 7") and tab.stored(:unsent, "logbook") == saved_lime
   for key in ["3", "s"] { tab.press(key) }
   expect tab.is_visible("Your average is 76%.")
 }
@@ -95,7 +112,7 @@ test "a tab that slept through another's patch can't replace it, and shows no se
 test "two tabs on different storms keep each other's patches" {
   set_time_limit(2m)
   tab = open_still("/?storm=2")
-  tab.store(:local, "logbook", saved_lime, is_heard: false)
+  tab.store(:unsent, "logbook", saved_lime, is_heard: false)
   for key in ["1", "s"] { tab.press(key) }
   for storm in [1, 2] {
     tab.visit("/?storm={storm}")
@@ -107,10 +124,10 @@ test "a logbook that's been damaged is passed over" {
   set_time_limit(2m)
   tab = open_still()
   patch_lazily(tab, 1)
-  text = tab.stored(:local, "logbook") else ""
+  text = tab.stored(:unsent, "logbook") else ""
   expect text.contains(`["lime"]`)
   for damaged in [text.replace("lime", "soot"), text.replace(`["lime"]`, "[]"), "rain"] {
-    tab.store(:local, "logbook", damaged)
+    tab.store(:unsent, "logbook", damaged)
     tab.reload()
     expect tab.is_visible("Gap 1 of 7")
   }
