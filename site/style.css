@@ -10,6 +10,12 @@
   --paper: #f5f2ec;
 }
 
+/* Without `only`, a browser that darkens pages would do so, and pale paints with them. */
+:root, .light { color-scheme: only light }
+
+/* Whatever a view paints keeps its color in high contrast, which would otherwise blank it. */
+[style*="background-color"] { forced-color-adjust: none }
+
 main {
   display: grid;
   grid-template: minmax(17rem, 1fr) auto / minmax(0, 1fr);
