@@ -19,7 +19,7 @@ live saved = storage.slot("logbook", @earlier.value, area: :unsent)
 pub live logbook = @saved.value
 
 pub var storm = address.storm
-var play = Play(@logbook.resume(@storm, jobs_after(@storm)))
+var play = as_saved(@storm)
 var step_began = Clock.now()
 
 pub live shift = @play.shift
@@ -38,8 +38,10 @@ task keep_up {
 fn start(number: StormNumber) {
   commit.stop()
   @storm = number
-  @play = Play(@logbook.resume(number, jobs_after(number)))
+  @play = as_saved(number)
 }
+
+fn as_saved(number: StormNumber) -> Play { Play(@logbook.resume(number, jobs_after(number))) }
 
 // The recipe is saved before it's stirred, so a reload can't take it back.
 fn commit_and_save() -> Bool {
