@@ -1,10 +1,15 @@
 import codec
 import sha256
+import ./mixing { swamping_example }
 
 test "a storm leaves one gap in each band, in a color that could pass for it" (storm: StormNumber) {
   jobs = jobs_after(storm)
   expect jobs.map(job => job.band).sorted_by(band => Int(band)) == Band.all
   expect jobs.all(job => job.band.could_be(job.target))
+}
+
+test "no mixture in the help could pass for a band, so none gives a target's recipe away" {
+  for (_, color) in swamping_example() { expect not Band.all.any(band => band.could_be(color)) }
 }
 
 test "the jobs get harder, and none is solved by one can or by one scoop of each" (
