@@ -6,10 +6,19 @@ Press a can to pour a scoop, and then **Commit and stir**. Once a patch is up, *
 
     stet run --watch    # serves it at http://127.0.0.1:8080
     stet test           # needs Node 22.15 or later, and Chromium
+    stet test --scripts # also runs site/test, which needs Python 3
     stet prove
     stet release        # writes the site to site/dist
 
 It's written in Stet, whose pages are experimental. It has only been tried in Chromium.
+
+## Questions for the owner
+
+- **Should tinkering wait until the rainbow is whole?** Every band's color is on show, and paints are the same in every storm, so a gap can be tried out in any finished one that has its cans. The gap just before has all the paints that are needed about once in 250. Waiting would stop that, but not a second tab on a finished storm.
+- **Should a storm reopen at its latest report?** It reopens at the next gap, so someone who reloads or leaves during the stirring doesn't see that note until the rainbow is whole. A tab that has missed another's patch also moves on, and drops its own guess without a word.
+- **Should a commit be refused when it can't be saved?** The game goes on, and so a reload gives a second guess. Refusing would shut out anyone whose browser keeps nothing.
+- **Should a damaged logbook be salvaged?** If any entry can't be read, the page starts with an empty logbook and says nothing. The text is kept under another key.
+- **Should the page scroll up to the rainbow at a commit?** On a phone that's held sideways, the patch goes up out of sight. Scrolling would move the bench away instead.
 
 ## The rules
 
@@ -19,7 +28,7 @@ These are proved, for the code in site/src/rules:
 - **The order of pouring never matters,** and **doubling every scoop gives the same color,** exactly. So does any batch with the same proportions. That covers batches of up to 10,000 scoops, and a bucket holds 16.
 - **A recipe is judged by the color that it makes.** Two recipes that make the same color get the same score, which is 100 just when that's the target's color. A rainbow's score is the mean, rounded down, so it's 100 just when every patch's is.
 - **No stirring until you commit.** Until then, the rules give out no color, spectrum, score or note for the bucket, and no best recipe. Stirring, painting, the report and tinkering all come after a commit, and no earlier job can be brought back while another is waiting.
-- **After a commit there's always a report,** which has the patch's own color and score beside a best recipe that scores 100.
+- **After a commit the rules always give a report,** which has the patch's own color and score beside a best recipe that scores 100.
 - **The note blames a pigment just when the patch is off color.** Its headline names one that you poured, and whose share was larger than in the best recipe.
 - **A patch is what was in the bucket,** and comes only from the cans on offer. Pouring adds one scoop, and taking a paint back removes one scoop of it and nothing else. Once a patch is up, nothing in the shift changes it.
 - **The first patch in a gap is the one that the logbook keeps.** It takes every new patch that doesn't clash with one that it has, and leaves other storms alone. Going back to a storm restores all of its saved patches, up to any that couldn't have been poured from its cans.
@@ -27,6 +36,7 @@ These are proved, for the code in site/src/rules:
 The compiler checks these for the whole page, by the claims at the top of site/src/app.stet:
 
 - No view or handler can mix paints or read a best recipe, except through the rules above. The only other mixed colors that it can get are the targets, and the five fixed examples in the help.
+- The only patches that a view can get are those that were committed here or read from the browser's storage.
 - There's one way to commit, and only that and the mute button write to the browser's storage.
 
 The proofs stop at the values that the rules hand over. None says what a view draws, or that the browser keeps what it's given. They take it that Stet's vars and views work as documented.
@@ -34,30 +44,33 @@ The proofs stop at the values that the rules hand over. None says what a view dr
 These are only tested:
 
 - The colors themselves. Paints mix by Kubelka and Munk's law at 16 wavelengths, with invented curves, and a few mixtures are compared with a separate calculation.
-- Scores below 100, which of several overpoured pigments is blamed, and the note's words below its headline.
+- Scores below 100, which of several overpoured pigments is blamed, and the note's words below its headline. The blame is tried on every recipe of up to 6 scoops in 12 storms, and the words for a hue all the way round the circle.
+- That none of the help's examples can be a target.
 - That the search for a storm's jobs ends, with colors that look like a rainbow, and none that one can or one scoop of each would nearly match. The tests try a sample. In one run by hand, the search ended for all 999,999 storms.
 - That a number always gives the same storm. The bands, targets, cans and best recipes of 600 are pinned, including each daily storm of 2027.
 - That the page shows what the rules work out, and draws the scoops unmixed. The tests read back its text, its chart and its canvases' pixels.
-- That a commit is saved under the right storm before it's stirred, and that a reload or a second tab then doesn't give a second guess.
+- That paints keep their colors in dark mode, in high contrast and in a browser that darkens pages, and that the page stays light.
+- That a commit is saved under the right storm before it's stirred, and that a reload, a second tab or a killed browser then doesn't give a second guess.
 
-Nothing checks how the sounds sound, or that the page stays light.
+Nothing checks how the sounds sound.
 
 ### Where one try isn't enforced
 
-- **If the browser can't save, a reload does give a second guess.** The page says that the save failed, and the game goes on. The patch is kept until the reload, and is saved with the next one if there's room by then.
-- So do another browser, a private window, and clearing or editing what's saved. A browser that's killed can lose its last minute of saves, and if two tabs commit within a few milliseconds, one patch may be lost.
-- Every answer is worked out in the browser, so it's hidden from the screen and not from someone with a debugger. Paints are also the same in every storm, so they can be tried out in any finished gap that has those cans.
+- **If the browser can't save, a reload does give a second guess.** The page says that the save failed, and the game goes on. The patch is kept until the reload, and is saved with the next one if there's room by then. But if another tab has saved in between, this one can't save again until it's reloaded.
+- So do another browser, a private window, and clearing or editing what's saved. If two tabs commit within a few milliseconds, one patch may be lost.
+- A logbook from a build that didn't use the `:unsent` storage area is carried over once, at the next commit. After that, the two builds don't see each other's patches.
+- Every answer is worked out in the browser, so it's hidden from the screen and not from someone with a debugger.
 
 ## Choices that the brief left open
 
-- To underestimate a pigment is to misjudge its strength, and so pour too much of it. The note also names the one that fell furthest short.
+- To underestimate a pigment is to misjudge its strength, and so pour too much of it. Of several, the note blames the one whose excess, with nothing else wrong, would pull the color furthest the way that the patch went. It also names the one that fell furthest short.
 - A score loses 5 points for each 0.01 of distance in Oklab, between the two colors as the screen shows them. A rainbow's score is the mean, rounded down.
 - A gap gets one try. Patches are saved in the browser as they're committed, but a half-filled bucket isn't.
 - Today's storm goes by your own calendar, and doesn't change under you at midnight.
-- The page is always light, since a dark surround changes how paints look. It holds still if your device asks for less motion.
+- The page is light unless you've asked for high contrast, since a dark surround changes how paints look. It holds still if your device asks for less motion.
 
 ## The code
 
-In site/src, rules/ has the paints, the storms, the judging and the phases of play, with no vars or views. A view gets a stirred batch or a best recipe from rules/results.stet. game.stet has the state, scene/ draws the landscape, and bench/ has the controls and reports.
+In site/src, rules/ has the paints, the storms, the judging and the phases of play, with no vars or views. A view gets a stirred batch or a best recipe from rules/results.stet. game.stet has the state, scene/ draws the landscape, and bench/ has the controls and reports. The scripts in site/test drive Chromium themselves, for what a page test can't set up.
 
 The page uses Stet's look, icons, dialogs, toasts, shortcuts and data table. A recipe is shown as a bar of scoops, and the finished rainbow as a row of swatches, so neither is a table.
