@@ -59,3 +59,6 @@ pub fn patch_lazily(tab: BrowserTab, gaps: Int) {
     tab.click(if i == 6 { "See the rainbow" } else { "Next gap" })
   }
 }
+
+// This says which screen the bench is showing.
+pub fn heading(tab: BrowserTab) -> Text { tab.texts(css(".panel h2")).join(" and ") }

@@ -1,0 +1,57 @@
+// A storm reopens where it was left.
+import test_tabs { BrowserTab, css, open_tab, wait }
+import ./helpers { heading, open_still, patch_lazily, pour }
+
+with test_tabs
+
+fn expect_the_lime_report(tab: BrowserTab) {
+  expect heading(tab) == "66% · The seam shows"
+  expect tab.texts(css(".recipe p")) == ["1 Lime Green", "3 Puddle Blue + 1 Lime Green"]
+  expect tab.is_visible("You underestimated Lime Green's strength.")
+  expect tab.name_of(css("#scene")) == "A rainbow over a village, with 1 of its 7 gaps patched"
+}
+
+test "a reload during the stirring gives the report, until the player has moved on" {
+  set_time_limit(2m)
+  tab = open_tab("/?storm=1")
+  tab.set_frame_rate(4)
+  pour(tab, "Lime Green")
+  tab.click("Commit and stir")
+  wait(1s)
+  expect tab.is_visible("Stirring…")
+  tab.reload()
+  expect_the_lime_report(tab)
+  helpers.wait_for_a_frame()
+  expect helpers.rainbow_color(tab, -2.0, 315.5) == "#7acd52"
+
+  tab.visit("/?storm=2")
+  tab.click("Logbook")
+  tab.click("Storm Barnaby")
+  expect_the_lime_report(tab)
+
+  tab.click("Tinker with it")
+  pour(tab, "Puddle Blue", 3)
+  expect tab.is_visible("This would score 100%.")
+  tab.reload()
+  expect_the_lime_report(tab)
+
+  tab.click("Next gap")
+  tab.reload()
+  tab.press("t")
+  expect heading(tab) == "Gap 2 of 7" and tab.texts(css("output")) == ["0", "0", "0"]
+}
+
+test "the last patch gets its report too, and reading a note again isn't saved" {
+  set_time_limit(2m)
+  tab = open_still()
+  patch_lazily(tab, 6)
+  pour(tab, "Mallard Green")
+  tab.click("Commit and stir")
+  tab.reload()
+  expect heading(tab) == "62% · The seam shows"
+  tab.click("See the rainbow")
+  expect heading(tab) == "The rainbow is whole: 61%"
+  tab.click("Red, 36%")
+  tab.reload()
+  expect heading(tab) == "The rainbow is whole: 61%"
+}
