@@ -55,3 +55,43 @@ test "the last patch gets its report too, and reading a note again isn't saved" 
   tab.reload()
   expect heading(tab) == "The rainbow is whole: 61%"
 }
+
+type Way = reload | link | logbook | back | new_tab
+
+fn leave_and_return(tab: BrowserTab, way: Way) -> BrowserTab {
+  match way {
+    :reload => tab.reload()
+    :link => tab.visit("/?storm=1")
+    :logbook | :back => {
+      for label in ["Logbook", "Today's storm"] { tab.click(label) }
+      expect heading(tab) == "Gap 1 of 7"
+      if way == :back {
+        tab.back()
+      } else {
+        for label in ["Logbook", "Storm Barnaby"] { tab.click(label) }
+      }
+    }
+    :new_tab => {
+      tab.close()
+      return open_still()
+    }
+  }
+
+  tab
+}
+
+test "wherever a storm is left, every way back leads to the same bench" {
+  set_time_limit(5m)
+  way = each(Way.all)
+  var tab = open_still()
+  for _ in 0..7 {
+    for keys in ["1s", "n"] {
+      for key in keys.chars { tab.press("{key}") }
+      left = tab.texts(css(".bench"))
+      tab = leave_and_return(tab, way)
+      expect tab.texts(css(".bench")) == left
+    }
+  }
+
+  expect heading(tab).starts_with("The rainbow is whole")
+}
