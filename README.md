@@ -15,7 +15,6 @@ It's written in Stet, whose pages are experimental. It has only been tried in Ch
 ## Questions for the owner
 
 - **Should tinkering wait until the rainbow is whole?** Every band's color is on show, and paints are the same in every storm, so a gap can be tried out in any finished one that has its cans. The gap just before has all the paints that are needed about once in 250. Waiting would stop that, but not a second tab on a finished storm.
-- **Should a storm reopen at its latest report?** It reopens at the next gap, so someone who reloads or leaves during the stirring doesn't see that note until the rainbow is whole. A tab that has missed another's patch also moves on, and drops its own guess without a word.
 - **Should a commit be refused when it can't be saved?** The game goes on, and so a reload gives a second guess. Refusing would shut out anyone whose browser keeps nothing.
 - **Should a damaged logbook be salvaged?** If any entry can't be read, the page starts with an empty logbook and says nothing. The text is kept under another key.
 - **Should the page scroll up to the rainbow at a commit?** On a phone that's held sideways, the patch goes up out of sight. Scrolling would move the bench away instead.
@@ -32,12 +31,13 @@ These are proved, for the code in site/src/rules:
 - **The note blames a pigment just when the patch is off color.** Its headline names one that you poured, and whose share was larger than in the best recipe.
 - **A patch is what was in the bucket,** and comes only from the cans on offer. Pouring adds one scoop, and taking a paint back removes one scoop of it and nothing else. Once a patch is up, nothing in the shift changes it.
 - **The first patch in a gap is the one that the logbook keeps.** It takes every new patch that doesn't clash with one that it has, and leaves other storms alone. Going back to a storm restores all of its saved patches, up to any that couldn't have been poured from its cans.
+- **A storm reopens where it was left.** Once a commit is entered in the logbook, that's the patch's report. Once moving on is entered, it's the next gap with an empty bucket, or the whole rainbow. Entering it changes no patch, average or day, and a tab that's behind can't skip a later patch's report.
 
 The compiler checks these for the whole page, by the claims at the top of site/src/app.stet:
 
 - No view or handler can mix paints or read a best recipe, except through the rules above. The only other mixed colors that it can get are the targets, and the five fixed examples in the help.
 - The only patches that a view can get are those that were committed here or read from the browser's storage.
-- There's one way to commit, and only that and the mute button write to the browser's storage.
+- There's one way to commit, and only that, moving on and the mute button write to the browser's storage.
 
 The proofs stop at the values that the rules hand over. None says what a view draws, or that the browser keeps what it's given. They take it that Stet's vars and views work as documented.
 

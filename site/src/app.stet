@@ -33,11 +33,18 @@ claim never uses Job.best except [jobs_after, results_of]
 // Nothing gets round those by committing a copy of the shift, or making up one that has a patch.
 claim never uses Shift.commit except [game.commit_and_save]
 claim never uses Shift.new except [Logbook.resume]
-claim never uses Logbook.resume except [game.as_saved, Logbook.is_ahead_of, Logbook.record]
+
+claim never uses Logbook.resume except [
+  game.as_saved,
+  Logbook.is_ahead_of,
+  Logbook.has_moved_on_from,
+  Logbook.record,
+]
+
 claim never uses Logbook.record except [game.commit_and_save]
 
 // Nothing else is written to the browser, so a saved patch can't be wiped to get another guess.
-claim never uses Storage.set except [game.commit_and_save, sound.toggle]
+claim never uses Storage.set except [game.commit_and_save, game.move_on, sound.toggle]
 
 type Paper = help | logbook
 

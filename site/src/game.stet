@@ -28,11 +28,18 @@ pub live can_pour = @play.can_pour()
 pub live is_revealing = @play.is_revealing()
 pub live scores = @play.scores()
 
-// The address may change, or another tab may put up a patch.
+// The address may change, or another tab may put up a patch or move on from one.
 task keep_up {
   restart on address.storm, @logbook
 
-  if @storm != address.storm or @logbook.is_ahead_of(@storm, @shift) { start(address.storm) }
+  catch_up()
+}
+
+pub fn catch_up() {
+  // A tab that was asleep may have missed another's save.
+  @saved.read_again()
+  is_behind = @logbook.is_ahead_of(@storm, @shift) or @logbook.has_moved_on_from(@storm, @play)
+  if @storm != address.storm or is_behind { start(address.storm) }
 }
 
 fn start(number: StormNumber) {
@@ -41,7 +48,7 @@ fn start(number: StormNumber) {
   @play = as_saved(number)
 }
 
-fn as_saved(number: StormNumber) -> Play { Play(@logbook.resume(number, jobs_after(number))) }
+fn as_saved(number: StormNumber) -> Play { @logbook.resume(number, jobs_after(number)) }
 
 // The recipe is saved before it's stirred, so a reload can't take it back.
 fn commit_and_save() -> Bool {
@@ -85,4 +92,8 @@ pub fn tinker() { @play.tinker() }
 
 pub fn review(index: Int) { @play.review(index) }
 
-pub fn move_on() { @play.move_on() }
+pub fn move_on() {
+  if not @play.move_on() { return }
+  (number, work) = (@storm, @shift)
+  @saved.change(it => it.move_on(number, work))
+}

@@ -1,5 +1,5 @@
 import test_tabs { css, open_tab, wait }
-import ./helpers { open_still, patch_lazily }
+import ./helpers { open_still, patch_lazily, saved_lime }
 
 with test_tabs
 
@@ -29,6 +29,9 @@ test "a reload in the middle of the stirring doesn't give a second guess" {
   wait(1s)
   expect tab.is_visible("Stirring…")
   tab.reload()
+  for key in ["1", "s"] { tab.press(key) }
+  expect tab.is_visible("66% · The seam shows")
+  tab.click("Next gap")
   expect tab.is_visible("Gap 2 of 7")
 }
 
@@ -40,8 +43,9 @@ test "a second tab keeps up, so a gap can't be guessed at twice" {
   helpers.pour(first, "Lime Green")
   first.click("Commit and stir")
   wait(100ms)
+  expect first.is_visible("66% · The seam shows") and second.is_visible("66% · The seam shows")
+  second.click("Next gap")
   expect second.is_visible("Gap 2 of 7") and second.texts(css("output")) == ["0", "0", "0"]
-  expect first.is_visible("66% · The seam shows")
 }
 
 test "the game goes on if nothing can be saved" {
@@ -73,11 +77,9 @@ test "a patch that couldn't be saved is saved with the next one" {
   tab.set_storage_full(false)
   for key in ["3", "s"] { tab.press(key) }
   tab.reload()
+  tab.click("Next gap")
   expect tab.is_visible("Gap 3 of 7")
 }
-
-// One scoop of Lime Green for storm 1's first gap, as the page has always saved it.
-const saved_lime = `{"entries":[[1,{"patches":[["lime"]],"average":66,"day":"2027-01-08"}]]}`
 
 test "an earlier build's logbook is carried over, whichever storm is patched next" {
   set_time_limit(2m)
@@ -86,7 +88,7 @@ test "an earlier build's logbook is carried over, whichever storm is patched nex
   tab.reload()
   expect tab.is_visible("Gap 2 of 7")
   tab.visit("/?storm=2")
-  for key in ["1", "s"] { tab.press(key) }
+  for key in ["1", "s", "n"] { tab.press(key) }
   expect tab.stored(:local, "logbook") == saved_lime
   tab.store(:local, "logbook", none)
   for storm in [1, 2] {
@@ -113,7 +115,7 @@ test "two tabs on different storms keep each other's patches" {
   set_time_limit(2m)
   tab = open_still("/?storm=2")
   tab.store(:unsent, "logbook", saved_lime, is_heard: false)
-  for key in ["1", "s"] { tab.press(key) }
+  for key in ["1", "s", "n"] { tab.press(key) }
   for storm in [1, 2] {
     tab.visit("/?storm={storm}")
     expect tab.is_visible("Gap 2 of 7")

@@ -3,8 +3,8 @@
 import test_tabs { BrowserTab, css, open_blank_tab, wait }
 
 // Nothing moves in this tab, and it draws few frames, so the tests are quick and exact.
-pub fn open_still(address: Str = "/?storm=1") -> BrowserTab {
-  tab = open_blank_tab()
+pub fn open_still(address: Str = "/?storm=1", browser: Str = "tab") -> BrowserTab {
+  tab = open_blank_tab(browser: browser)
   tab.set_reduced_motion(true)
   tab.set_frame_rate(4)
   tab.visit(address)
@@ -62,3 +62,13 @@ pub fn patch_lazily(tab: BrowserTab, gaps: Int) {
 
 // This says which screen the bench is showing.
 pub fn heading(tab: BrowserTab) -> Text { tab.texts(css(".panel h2")).join(" and ") }
+
+// One scoop of Lime Green for storm 1's first gap, which has been moved on from. Before reports
+// were saved, every patch was written like this.
+pub const saved_lime = `{"entries":[[1,{"patches":[["lime"]],"average":66,"day":"2027-01-08"}]]}`
+
+// Two tabs of one browser always hear each other. So one that's to miss the news is opened in
+// another browser, and this slips it what the first has saved.
+pub fn save_unheard(from: BrowserTab, to: BrowserTab) {
+  to.store(:unsent, "logbook", from.stored(:unsent, "logbook"), is_heard: false)
+}

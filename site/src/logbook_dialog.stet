@@ -29,6 +29,9 @@ pub view LogbookDialog(on.close) {
   live table =
     data_table.table(@lines.reversed(), line => "{line.number}", @columns, default_sort: "-day")
 
+  // A link to the storm that's open leaves the address as it is, so that wouldn't reopen it.
+  task look_for_news { game.catch_up() }
+
   <dialog.Dialog aria-label="Logbook" on.close={on.close()}>
     <h2>"Logbook"</h2>
     <data_table.Table

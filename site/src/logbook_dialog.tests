@@ -27,7 +27,8 @@ test "the logbook lists the latest storm first, and goes back to where one was l
   tab.click("Storm Barnaby")
   expect tab.is_visible("Gap 3 of 7") and tab.count(css("dialog")) == 0
   tab.back()
-  expect tab.is_visible("After Storm Clementine, No. 2") and tab.is_visible("Gap 2 of 7")
+  expect tab.is_visible("After Storm Clementine, No. 2")
+    and tab.is_visible("100% · A perfect match")
 }
 
 test "leaving in the middle of the stirring doesn't spill into the next storm" {
@@ -41,5 +42,5 @@ test "leaving in the middle of the stirring doesn't spill into the next storm" {
   wait(3s)
   expect tab.is_visible("Gap 1 of 7") and tab.is_visible("No stirring until you commit.")
   tab.back()
-  expect tab.is_visible("Gap 2 of 7")
+  expect tab.is_visible("66% · The seam shows")
 }

@@ -1,6 +1,6 @@
 // A storm reopens where it was left.
 import test_tabs { BrowserTab, css, open_tab, wait }
-import ./helpers { heading, open_still, patch_lazily, pour }
+import ./helpers { heading, open_still, patch_lazily, pour, saved_lime }
 
 with test_tabs
 
@@ -94,4 +94,77 @@ test "wherever a storm is left, every way back leads to the same bench" {
   }
 
   expect heading(tab).starts_with("The rainbow is whole")
+}
+
+test "a patch from before reports were saved counts as moved on from" {
+  tab = open_still()
+  tab.store(:unsent, "logbook", saved_lime)
+  tab.reload()
+  expect heading(tab) == "Gap 2 of 7"
+}
+
+test "moving on a day later changes neither the patch nor the day played" {
+  set_time_limit(2m)
+  tab = open_still()
+  for key in ["2", "s", "t", "1"] { tab.press(key) }
+  tab.hide()
+  wait(24h)
+  tab.show()
+  tab.click("Next gap")
+  expect tab.stored(:unsent, "logbook") == saved_lime.replace("2027-01-08", "2027-03-01")
+}
+
+test "a tab that's behind can move on without losing a later patch or its report" {
+  set_time_limit(2m)
+  first = open_still(browser: "awake")
+  second = open_still()
+  for key in ["2", "s"] { first.press(key) }
+  helpers.save_unheard(first, second)
+  second.reload()
+  for key in ["n", "3", "s"] { first.press(key) }
+  helpers.save_unheard(first, second)
+  expect_the_lime_report(second)
+
+  second.click("Next gap")
+  expect second.stored(:unsent, "logbook") == first.stored(:unsent, "logbook")
+  for tab in [first, second, open_still()] {
+    expect heading(tab).starts_with("86%") and tab.is_visible("Your average is 76%.")
+  }
+}
+
+test "a tab that missed the moving on can't get back to that bucket by the logbook" {
+  set_time_limit(2m)
+  tab = open_still()
+  for key in ["2", "s"] { tab.press(key) }
+  tab.visit(each("/?storm=1", "/?storm=2"))
+  tab.store(:unsent, "logbook", saved_lime, is_heard: false)
+  for label in ["Logbook", "Storm Barnaby"] { tab.click(label) }
+  expect heading(tab) == "Gap 2 of 7"
+}
+
+test "a tab follows another to the next gap, and keeps its bucket while other storms are played" {
+  set_time_limit(2m)
+  first = open_still()
+  for key in ["2", "s", "t"] { first.press(key) }
+  second = open_still()
+  second.click("Next gap")
+  wait(100ms)
+  expect heading(first) == "Gap 2 of 7"
+
+  first.press("1")
+  second.visit("/?storm=2")
+  for key in ["1", "s", "n"] { second.press(key) }
+  for label in ["Logbook", "Storm Barnaby"] { first.click(label) }
+  expect first.texts(css("output")) == ["1", "0", "0"]
+}
+
+test "a patch that's going up gets its report, though another tab has moved on from it" {
+  set_time_limit(2m)
+  first = open_tab("/?storm=1")
+  first.set_frame_rate(4)
+  for key in ["2", "s"] { first.press(key) }
+  open_still().click("Next gap")
+  expect first.is_visible("Stirring…")
+  wait(3s)
+  expect_the_lime_report(first)
 }

@@ -4,12 +4,20 @@ import time
 import ./job { Job }
 import ./judging { Score }
 import ./mixing { Recipe }
+import ./play { Play }
 import ./shift { Shift, can_be_poured }
 import ./storm { StormNumber }
 
-// The average is kept so that a list of storms needn't make each one up again.
-pub data Entry { patches: List<Recipe>, average: Score, day: time.Date }
-pub Entry is Json
+pub data Entry {
+  patches: List<Recipe>,
+  // This is kept so that a list of storms needn't make each one up again.
+  average: Score,
+  day: time.Date,
+  // Whether the player has yet to move on from the latest patch.
+  is_on_report: Bool = false,
+}
+
+pub Entry is Json { omits_defaults = true }
 
 pub type Logbook { pub readonly entries: Map<StormNumber, Entry> }
 pub Logbook is Json
@@ -25,15 +33,33 @@ spec fn is_patched(saved: [Recipe], jobs: [Job], gap: Int) -> Bool {
   0 <= gap < min(saved.size, jobs.size) and every i in 0..=gap { can_be_poured(saved[i], jobs[i]) }
 }
 
-// The storm's shift, as it was left.
-pub fn Logbook.resume(self, storm: StormNumber, jobs: [Job]) -> Shift {
+spec fn was_left_on_report(logbook: Logbook, storm: StormNumber, jobs: [Job]) -> Bool {
+  logbook.entries.get(storm) is some(entry)
+    and entry.is_on_report
+    and is_patched(entry.patches, jobs, entry.patches.size - 1)
+}
+
+// The storm, as it was left.
+pub fn Logbook.resume(self, storm: StormNumber, jobs: [Job]) -> Play {
   require not jobs.is_empty()
   spec saved = saved_patches(self, storm)
-  claim identical(result.jobs[..], jobs)
-  claim every gap in 0..jobs.size { (gap < result.patches.size) == is_patched(saved, jobs, gap) }
-  claim every gap, patch in result.patches { patch == saved[gap] }
+  claim identical(result.shift.jobs[..], jobs)
+  claim every gap in 0..jobs.size {
+    (gap < result.shift.patches.size) == is_patched(saved, jobs, gap)
+  }
 
-  if @entries.get(storm) is some(entry) { Shift(jobs, entry.patches) } else { Shift(jobs) }
+  claim every gap, patch in result.shift.patches { patch == saved[gap] }
+  claim if was_left_on_report(self, storm, jobs) {
+    result.phase == :reviewing and result.shift.at == saved.size - 1
+  } else if result.shift.is_finished() {
+    result.phase == :finished
+  } else {
+    result.phase == :pouring and result.shift.bucket.is_empty()
+  }
+
+  entry = @entries.get(storm) else return Play(Shift(jobs))
+  is_on_report = entry.is_on_report and entry.patches.size <= jobs.size
+  Play(Shift(jobs, entry.patches, is_on_report), is_on_report)
 }
 
 // Whether there's a patch here that the shift lacks, as when it's being played in another tab too.
@@ -42,22 +68,25 @@ pub fn Logbook.is_ahead_of(self, storm: StormNumber, shift: Shift) -> Bool {
     is_patched(saved_patches(self, storm), shift.jobs, gap) and shift.patches.get(gap) != patch
   }
 
-  saved = @resume(storm, shift.jobs).patches
+  saved = @resume(storm, shift.jobs).shift.patches
   saved.size > shift.patches.size or saved != shift.patches[..saved.size]
 }
 
-// The first patch to go up in a gap is the one that stays.
+// Enters a commit. The first patch to go up in a gap is the one that stays.
 pub fn Logbook.record(edit self, storm: StormNumber, shift: Shift, day: time.Date) {
   spec was = saved_patches(old self, storm)
+  spec is_too_late =
+    is_patched(was, shift.jobs, shift.patches.size - 1) or (old self).is_ahead_of(storm, shift)
   claim every gap, patch in was {
     if is_patched(was, shift.jobs, gap) { saved_patches(self, storm).get(gap) == patch }
   }
 
   // Whatever a tab records, nobody comes back to find a gap open again, or patched differently.
-  claim @resume(storm, shift.jobs).patches.starts_with((old self).resume(storm, shift.jobs).patches)
+  claim @resume(storm, shift.jobs).shift.patches
+    .starts_with((old self).resume(storm, shift.jobs).shift.patches)
 
-  // Unless that would replace a patch, all of the shift's are saved.
-  claim if shift.patches.is_empty() or (old self).is_ahead_of(storm, shift) {
+  // Unless another tab got there first, even with the same recipe, all of the shift's are saved.
+  claim if shift.patches.is_empty() or is_too_late {
     identical(self, old self)
   } else {
     @entries.get(storm) is some(entry)
@@ -66,11 +95,48 @@ pub fn Logbook.record(edit self, storm: StormNumber, shift: Shift, day: time.Dat
       and entry.day == day
   }
 
+  // Whoever leaves now comes back to this patch's report.
+  claim if not shift.patches.is_empty() and not is_too_late {
+    @resume(storm, shift.jobs).phase == :reviewing
+      and @resume(storm, shift.jobs).shift.at == shift.patches.size - 1
+  }
+
   claim every other: StormNumber {
     other == storm or @entries.get(other) == (old @entries).get(other)
   }
 
-  if @is_ahead_of(storm, shift) { return }
+  saved = @resume(storm, shift.jobs).shift.patches
+  if saved.size >= shift.patches.size or saved != shift.patches[..saved.size] { return }
   average = judging.average(shift.scores()) else return
-  @entries[storm] = Entry { patches: shift.patches, average, day }
+  @entries[storm] = Entry { patches: shift.patches, average, day, is_on_report: true }
+}
+
+// Enters that the player has moved on from the shift's latest patch.
+pub fn Logbook.move_on(edit self, storm: StormNumber, shift: Shift) {
+  spec is_latest = saved_patches(old self, storm) == shift.patches
+
+  // Nobody comes back to a bucket that they've moved on from, to try out the next gap's paints.
+  claim if is_latest { @resume(storm, shift.jobs).phase is :pouring | :finished }
+
+  // A tab that's behind can't skip the report of a patch that it hasn't seen.
+  claim if not is_latest { identical(self, old self) }
+
+  // No patch, average or day is changed, and nor is any other storm.
+  claim every number: StormNumber {
+    if number == storm and is_latest and (old @entries).get(storm) is some(was) {
+      @entries.get(storm) == Entry { ..was, is_on_report: false }
+    } else {
+      @entries.get(number) == (old @entries).get(number)
+    }
+  }
+
+  if edit @entries.get(storm) is some(entry) {
+    if entry.patches == shift.patches { entry.is_on_report = false }
+  }
+}
+
+// Whether the player has gone on to the next gap, as in another tab, from a patch that's up here.
+pub fn Logbook.has_moved_on_from(self, storm: StormNumber, play: Play) -> Bool {
+  saved = @resume(storm, play.shift.jobs)
+  play.is_patch_up() and saved.shift.at > play.shift.at and not play.shift.is_finished()
 }

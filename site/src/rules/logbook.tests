@@ -9,10 +9,12 @@ fn some_day() -> time.Date { time.Date.parse("2027-01-08") else panic("it's a re
 test "each storm is resumed where it was left" {
   var logbook = Logbook()
   logbook.record(7, Shift(jobs(), [[:soot]]), some_day())
-  expect logbook.resume(7, jobs()).at == 1 and logbook.resume(8, jobs()).at == 0
+  expect logbook.resume(7, jobs()).phase == :reviewing
+  logbook.move_on(7, Shift(jobs(), [[:soot]]))
+  expect logbook.resume(7, jobs()).shift.at == 1 and logbook.resume(8, jobs()).shift.at == 0
 
   logbook.record(7, Shift(jobs(), [[:soot], [:poppy, :blush, :poppy]]), some_day())
-  expect logbook.resume(7, jobs()).is_finished() and logbook.entries.get(7)?.average == 50
+  expect logbook.resume(7, jobs()).shift.is_finished() and logbook.entries.get(7)?.average == 50
 }
 
 test "a shift that's behind, or that differs, can't replace a patch" {
@@ -21,7 +23,7 @@ test "a shift that's behind, or that differs, can't replace a patch" {
   for other in [Shift(jobs()), Shift(jobs(), [[:cloud]]), Shift(jobs(), [[:cloud], [:poppy]])] {
     expect logbook.is_ahead_of(7, other)
     logbook.record(7, other, some_day())
-    expect logbook.resume(7, jobs()).patches == [[:soot]]
+    expect logbook.resume(7, jobs()).shift.patches == [[:soot]]
   }
 }
 
@@ -29,18 +31,19 @@ test "saved patches that don't fit the storm are replaced" {
   var logbook = Logbook()
   logbook.entries[7] = Entry { patches: [[:plum], [:plum]], average: 100, day: some_day() }
   logbook.record(7, Shift(jobs(), [[:soot]]), some_day())
-  expect logbook.resume(7, jobs()).patches == [[:soot]]
+  expect logbook.resume(7, jobs()).shift.patches == [[:soot]]
 }
 
 type Tab = left | right
-type Step = patch(Tab, can: u8) | reload(Tab)
+type Step = patch(Tab, can: u8) | move_on(Tab) | reload(Tab)
 
-// Neither tab hears of the other's patches until it's reloaded.
-test "of two tabs' guesses at a gap, the first is kept" (steps: List<Step>) {
-  var logbook = Logbook(), shifts = [Shift(jobs()), Shift(jobs())], kept = List<Recipe>()
+// Neither tab hears of what the other does until it's reloaded.
+test "of two tabs' guesses at a gap, the first is kept, and so is its report" (steps: List<Step>) {
+  var logbook = Logbook(), shifts = [Shift(jobs()), Shift(jobs())]
+  var kept = List<Recipe>(), reports_read = 0
   for step in steps {
     match step {
-      :reload(tab) => shifts[Int(tab)] = logbook.resume(7, jobs())
+      :reload(tab) => shifts[Int(tab)] = logbook.resume(7, jobs()).shift
       :patch(tab, can) => {
         edit shift = shifts[Int(tab)]
         earlier = copy shift.patches
@@ -48,11 +51,20 @@ test "of two tabs' guesses at a gap, the first is kept" (steps: List<Step>) {
         shift.pour(paint)
         if not shift.commit() { continue }
         logbook.record(7, shift, some_day())
-        shift.next_job()
         if earlier == kept { kept.push([paint]) }
+      }
+      :move_on(tab) => {
+        edit shift = shifts[Int(tab)]
+        if not shift.is_committed() { continue }
+        shift.next_job()
+        logbook.move_on(7, shift)
+        if shift.patches == kept { reports_read = kept.size }
       }
     }
 
-    expect logbook.resume(7, jobs()).patches == kept
+    reopened = logbook.resume(7, jobs())
+    expect reopened.shift.patches == kept
+    expect (reopened.phase == :reviewing) == (reports_read < kept.size)
+    expect reopened.phase == :finished or reopened.shift.at == reports_read
   }
 }

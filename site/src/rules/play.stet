@@ -19,18 +19,25 @@ pub type Play { pub readonly shift: Shift, pub readonly phase: Phase }
   claim every method { @shift.at >= old @shift.at or @shift.is_finished() }
   claim every method except [commit] { @shift.patches == old @shift.patches }
 
-pub fn Play.new(take shift: Shift) -> Play {
-  proved require shift.is_finished() or not shift.is_committed()
-  claim identical(result.shift, shift) and (result.phase == :finished) == shift.is_finished()
+pub fn Play.new(take shift: Shift, is_on_report: Bool = false) -> Play {
+  proved require if shift.is_committed() {
+    if is_on_report { shift.bucket == shift.patches[shift.at] } else { shift.is_finished() }
+  }
 
-  Play { phase: if shift.is_finished() { :finished } else { :pouring }, shift }
+  claim identical(result.shift, shift)
+  claim if shift.is_committed() {
+    result.phase == if is_on_report { :reviewing } else { :finished }
+  }
+
+  if not shift.is_committed() { return Play { shift, phase: :pouring } }
+  Play { shift, phase: if is_on_report { :reviewing } else { :finished } }
 }
 
 pub fn Play.can_pour(self) -> Bool { @phase == :pouring or @phase == :tinkering }
 
 pub fn Play.is_revealing(self) -> Bool { @phase == :stirring or @phase == :painting }
 
-fn Play.is_patch_up(self) -> Bool { @shift.is_committed() and not @is_revealing() }
+pub fn Play.is_patch_up(self) -> Bool { @shift.is_committed() and not @is_revealing() }
 
 // A score is held back until its patch is up.
 pub fn Play.scores(self) -> List<Score> {
@@ -100,11 +107,14 @@ pub fn Play.review(edit self, index: Int) {
   if @is_patch_up() and @shift.revisit(index) { @phase = :reviewing }
 }
 
-pub fn Play.move_on(edit self) {
+pub fn Play.move_on(edit self) -> ignorable Bool {
+  claim result == (old @phase is :reviewing | :tinkering | :finished)
+
   // Nobody is stranded at a patch that's up.
   claim if old @phase is :reviewing | :tinkering { @phase is :pouring | :finished }
 
-  if not @is_patch_up() { return }
+  if not @is_patch_up() { return false }
   @shift.next_job()
   @phase = if @shift.is_finished() { :finished } else { :pouring }
+  true
 }

@@ -43,8 +43,9 @@ pub type Shift {
   claim every method { identical(@jobs, old @jobs) }
   claim every method except [commit] { @patches == old @patches }
 
-// Starts after the `saved` patches, leaving off at any that doesn't fit its job.
-pub fn Shift.new(jobs: [Job], saved: [Recipe] = []) -> Shift {
+// Starts after the `saved` patches, leaving off at any that doesn't fit its job. With
+// `is_on_report`, the last of them is still on the bench.
+pub fn Shift.new(jobs: [Job], saved: [Recipe] = [], is_on_report: Bool = false) -> Shift {
   require not jobs.is_empty()
   claim result.patches.size <= saved.size and result.patches == saved[..result.patches.size]
 
@@ -54,11 +55,15 @@ pub fn Shift.new(jobs: [Job], saved: [Recipe] = []) -> Shift {
   }
 
   claim identical(result.jobs[..], jobs)
-  claim result.is_finished() or (result.at == result.patches.size and result.bucket.is_empty())
+  claim if result.is_finished() or (is_on_report and 0 < saved.size <= result.patches.size) {
+    result.at == result.patches.size - 1 and result.bucket == result.patches[result.at]
+  } else {
+    result.at == result.patches.size and result.bucket.is_empty()
+  }
 
   var count = 0
   while count < min(jobs.size, saved.size) and fits(saved[count], jobs[count]) { count += 1 }
-  if count == jobs.size {
+  if count == jobs.size or (is_on_report and count > 0 and count == saved.size) {
     return Shift { jobs, patches: saved[..count], at: count - 1, bucket: saved[count - 1] }
   }
 
