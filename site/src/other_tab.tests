@@ -32,3 +32,35 @@ test "a perfect recipe gives way to another tab's patch, and the player is told"
     expect heading(tab) == "66% · The seam shows" and tab.texts(css("#yours p")) == ["1 Lime Green"]
   }
 }
+
+type News = at_once | at_its_commit
+
+// The keys that the other tab presses, while this one holds a scoop from the first can. It commits
+// the same recipe or another, and then stays, moves on, patches the next gap or finishes the storm.
+const rivals = ["1s", "1sn", "1sn1s", "2s", "2sn", "2sn1sn1sn1sn1sn1sn1sn"]
+
+fn press_all(tab: BrowserTab, keys: Str) {
+  for key in keys.chars { tab.press("{key}") }
+}
+
+test "however its gap was patched, a tab says so, saves nothing and opens as a reload would" {
+  set_time_limit(5m)
+  news = each(News.all)
+  other = open_still(browser: if news == :at_once { "tab" } else { "awake" })
+  tab = open_still()
+  tab.set_reduced_motion(false)
+  tab.press("1")
+  press_all(other, each(rivals))
+  if news == :at_its_commit {
+    save_unheard(other, tab)
+    always(() => not tab.is_visible("Stirring…"), () => tab.press("s"))
+  }
+
+  wait(100ms)
+  expect tab.screen().split_text(message).list().size == 2
+  expect tab.stored(:unsent, "logbook") == other.stored(:unsent, "logbook")
+  shown = tab.texts(css(".bench"))
+  expect shown == other.texts(css(".bench"))
+  tab.reload()
+  expect tab.texts(css(".bench")) == shown and not tab.is_visible(message)
+}
