@@ -32,6 +32,7 @@ These are proved, for the code in site/src/rules:
 - **A patch is what was in the bucket,** and comes only from the cans on offer. Pouring adds one scoop, and taking a paint back removes one scoop of it and nothing else. Once a patch is up, nothing in the shift changes it.
 - **The first patch in a gap is the one that the logbook keeps.** It takes every new patch that doesn't clash with one that it has, and leaves other storms alone. Going back to a storm restores all of its saved patches, up to any that couldn't have been poured from its cans.
 - **A storm reopens where it was left.** Once a commit is entered in the logbook, that's the patch's report. Once moving on is entered, it's the next gap with an empty bucket, or the whole rainbow. Entering it changes no patch, average or day, and a tab that's behind can't skip a later patch's report.
+- **A guess that another tab has beaten is never passed over.** The logbook refuses its commit, even if the recipe is the same, and says that it was overruled.
 
 The compiler checks these for the whole page, by the claims at the top of site/src/app.stet:
 

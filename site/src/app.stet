@@ -37,7 +37,7 @@ claim never uses Shift.new except [Logbook.resume]
 claim never uses Logbook.resume except [
   game.as_saved,
   Logbook.is_ahead_of,
-  Logbook.has_moved_on_from,
+  Logbook.news_for,
   Logbook.record,
 ]
 

@@ -1,5 +1,6 @@
 // The state of the game.
 import storage
+import widgets/toasts
 import ./address
 import ./motion
 import ./rules/judging { verdict }
@@ -12,6 +13,20 @@ import ./sound
 // How long the stirring takes, and then the painting.
 const step_time = 1.4s
 
+// What a killed browser had lost comes back a moment after the page opens. It looks like another
+// tab's save, except that there's no storage event.
+var may_be_recovering = true
+
+task wait_for_signs_of_life {
+  await Window.wait_for(["storage", "pointerdown", "keydown"])
+  @may_be_recovering = false
+}
+
+task wait_for_recovery {
+  await sleep(5s)
+  @may_be_recovering = false
+}
+
 // `:unsent` is the area that outlasts a killed browser. A logbook that an earlier build kept in the
 // usual area stands in until the first save, which carries it over.
 live earlier = storage.slot("logbook", Logbook())
@@ -21,6 +36,7 @@ pub live logbook = @saved.value
 pub var storm = address.storm
 var play = as_saved(@storm)
 var step_began = Clock.now()
+var was_overruled = false
 
 pub live shift = @play.shift
 pub live phase = @play.phase
@@ -38,8 +54,23 @@ task keep_up {
 pub fn catch_up() {
   // A tab that was asleep may have missed another's save.
   @saved.read_again()
-  is_behind = @logbook.is_ahead_of(@storm, @shift) or @logbook.has_moved_on_from(@storm, @play)
-  if @storm != address.storm or is_behind { start(address.storm) }
+  if @storm != address.storm {
+    @was_overruled = false
+    return start(address.storm)
+  }
+
+  news = @logbook.news_for(@storm, @play)
+  if news == :overruled and not @may_be_recovering { @was_overruled = true }
+  if news != :nothing { start(@storm) }
+}
+
+// This doesn't time out, since the player is most likely looking at the other tab.
+task tell_of_other_tab {
+  run while @was_overruled
+
+  message = "This gap was patched in another tab, and that patch stands."
+  _ = await toasts.show_with_button(message, "OK", kind: :warning, duration: 0s)
+  @was_overruled = false
 }
 
 fn start(number: StormNumber) {
@@ -54,8 +85,9 @@ fn as_saved(number: StormNumber) -> Play { @logbook.resume(number, jobs_after(nu
 fn commit_and_save() -> Bool {
   if not @play.commit() { return false }
   (number, work, day) = (@storm, @shift, address.local_date())
-  @saved.change(it => it.record(number, work, day))
-  true
+  @was_overruled = not @saved.change(it => it.record(number, work, day))
+  if @was_overruled { start(number) }
+  not @was_overruled
 }
 
 // How far the stirring or the painting has got, from 0 before it begins to 1 once it's over.
@@ -94,6 +126,7 @@ pub fn review(index: Int) { @play.review(index) }
 
 pub fn move_on() {
   if not @play.move_on() { return }
+  @was_overruled = false
   (number, work) = (@storm, @shift)
   @saved.change(it => it.move_on(number, work))
 }

@@ -48,11 +48,11 @@ test "however its gap was patched, a tab says so, saves nothing and opens as a r
   news = each(News.all)
   other = open_still(browser: if news == :at_once { "tab" } else { "awake" })
   tab = open_still()
-  tab.set_reduced_motion(false)
   tab.press("1")
   press_all(other, each(rivals))
   if news == :at_its_commit {
     save_unheard(other, tab)
+    tab.set_reduced_motion(false)
     always(() => not tab.is_visible("Stirring…"), () => tab.press("s"))
   }
 
@@ -63,4 +63,38 @@ test "however its gap was patched, a tab says so, saves nothing and opens as a r
   expect shown == other.texts(css(".bench"))
   tab.reload()
   expect tab.texts(css(".bench")) == shown and not tab.is_visible(message)
+}
+
+test "the message waits for a player who's in the other tab, and goes once they carry on" {
+  set_time_limit(2m)
+  other = open_still()
+  tab = open_still()
+  tab.hide()
+  press_all(other, "2sn1s")
+  other.close()
+  wait(1m)
+  tab.show()
+  wait(12s)
+  expect tab.screen().split_text(message).list().size == 2
+  for label in each("OK", "Next gap", "Logbook,Today's storm").split(',') { tab.click(label) }
+  wait(1s)
+  expect not tab.is_visible(message)
+}
+
+test "a tab that's on a report follows a later patch with no message, since it has lost nothing" {
+  set_time_limit(2m)
+  tab = open_still()
+  press_all(tab, "2s")
+  other = open_still(browser: "awake")
+  press_all(other, "2sn3s")
+  tab.store(:unsent, "logbook", other.stored(:unsent, "logbook"))
+  expect tab.is_visible("Your average is 76%.") and not tab.is_visible(message)
+}
+
+// The browser has no lock, so both saves can seem to succeed.
+test "of two tabs that commit at the same moment, the one whose patch is lost says so" {
+  tab = open_still()
+  press_all(tab, "1s")
+  tab.store(:unsent, "logbook", helpers.saved_lime)
+  expect tab.is_visible(message) and heading(tab) == "Gap 2 of 7"
 }

@@ -51,7 +51,8 @@ test "the last patch gets its report too, and reading a note again isn't saved" 
   expect heading(tab) == "62% · The seam shows"
   tab.click("See the rainbow")
   expect heading(tab) == "The rainbow is whole: 61%"
-  tab.click("Red, 36%")
+  for label in ["Red, 36%", "Logbook", "Close"] { tab.click(label) }
+  expect heading(tab) == "36% · An eyesore"
   tab.reload()
   expect heading(tab) == "The rainbow is whole: 61%"
 }

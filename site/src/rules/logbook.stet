@@ -63,7 +63,7 @@ pub fn Logbook.resume(self, storm: StormNumber, jobs: [Job]) -> Play {
 }
 
 // Whether there's a patch here that the shift lacks, as when it's being played in another tab too.
-pub fn Logbook.is_ahead_of(self, storm: StormNumber, shift: Shift) -> Bool {
+fn Logbook.is_ahead_of(self, storm: StormNumber, shift: Shift) -> Bool {
   claim result == any gap, patch in saved_patches(self, storm) {
     is_patched(saved_patches(self, storm), shift.jobs, gap) and shift.patches.get(gap) != patch
   }
@@ -73,7 +73,12 @@ pub fn Logbook.is_ahead_of(self, storm: StormNumber, shift: Shift) -> Bool {
 }
 
 // Enters a commit. The first patch to go up in a gap is the one that stays.
-pub fn Logbook.record(edit self, storm: StormNumber, shift: Shift, day: time.Date) {
+pub fn Logbook.record(
+  edit self,
+  storm: StormNumber,
+  shift: Shift,
+  day: time.Date,
+) -> ignorable Bool {
   spec was = saved_patches(old self, storm)
   spec is_too_late =
     is_patched(was, shift.jobs, shift.patches.size - 1) or (old self).is_ahead_of(storm, shift)
@@ -86,7 +91,8 @@ pub fn Logbook.record(edit self, storm: StormNumber, shift: Shift, day: time.Dat
     .starts_with((old self).resume(storm, shift.jobs).shift.patches)
 
   // Unless another tab got there first, even with the same recipe, all of the shift's are saved.
-  claim if shift.patches.is_empty() or is_too_late {
+  claim result == (not shift.patches.is_empty() and not is_too_late)
+  claim if not result {
     identical(self, old self)
   } else {
     @entries.get(storm) is some(entry)
@@ -96,7 +102,7 @@ pub fn Logbook.record(edit self, storm: StormNumber, shift: Shift, day: time.Dat
   }
 
   // Whoever leaves now comes back to this patch's report.
-  claim if not shift.patches.is_empty() and not is_too_late {
+  claim if result {
     @resume(storm, shift.jobs).phase == :reviewing
       and @resume(storm, shift.jobs).shift.at == shift.patches.size - 1
   }
@@ -106,9 +112,10 @@ pub fn Logbook.record(edit self, storm: StormNumber, shift: Shift, day: time.Dat
   }
 
   saved = @resume(storm, shift.jobs).shift.patches
-  if saved.size >= shift.patches.size or saved != shift.patches[..saved.size] { return }
-  average = judging.average(shift.scores()) else return
+  if saved.size >= shift.patches.size or saved != shift.patches[..saved.size] { return false }
+  average = judging.average(shift.scores()) else return false
   @entries[storm] = Entry { patches: shift.patches, average, day, is_on_report: true }
+  true
 }
 
 // Enters that the player has moved on from the shift's latest patch.
@@ -135,8 +142,33 @@ pub fn Logbook.move_on(edit self, storm: StormNumber, shift: Shift) {
   }
 }
 
-// Whether the player has gone on to the next gap, as in another tab, from a patch that's up here.
-pub fn Logbook.has_moved_on_from(self, storm: StormNumber, play: Play) -> Bool {
+// What other tabs have done to a storm that's open in this one. They've `gone_on` from a patch
+// that's up here, or `overruled` a guess that was being made here.
+pub type News = nothing | gone_on | overruled
+
+pub fn Logbook.news_for(self, storm: StormNumber, play: Play) -> News {
+  spec patches = saved_patches(self, storm)
+  spec gap = play.shift.at
+  spec is_beaten =
+    is_patched(patches, play.shift.jobs, gap) and play.shift.patches.get(gap) != patches[gap]
+
+  // A guess is never dropped without a word, whether it's in the bucket or has just been committed.
+  claim if is_beaten { result == :overruled }
+  claim if play.phase == :pouring {
+    result == if @is_ahead_of(storm, play.shift) { :overruled } else { :nothing }
+  }
+
+  // Only a new patch cuts the stirring short, or takes away a note that's being read again.
+  claim if play.phase is :stirring | :painting or play.is_over {
+    (result != :nothing) == @is_ahead_of(storm, play.shift)
+  }
+
   saved = @resume(storm, play.shift.jobs)
-  play.is_patch_up() and saved.shift.at > play.shift.at and not play.shift.is_finished()
+  if @is_ahead_of(storm, play.shift) {
+    is_kept = play.shift.is_committed() and saved.shift.patches.starts_with(play.shift.patches)
+    return if is_kept { :gone_on } else { :overruled }
+  }
+
+  has_moved_on = saved.shift.patches == play.shift.patches and saved.phase != :reviewing
+  if has_moved_on and play.is_patch_up() and not play.is_over { :gone_on } else { :nothing }
 }

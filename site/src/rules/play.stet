@@ -6,7 +6,12 @@ import ./shift { Shift, can_be_poured }
 // What happens to each job, in order, and then the end of the day.
 pub type Phase = pouring | stirring | painting | reviewing | tinkering | finished
 
-pub type Play { pub readonly shift: Shift, pub readonly phase: Phase }
+pub type Play {
+  pub readonly shift: Shift,
+  pub readonly phase: Phase,
+  // Whether the whole rainbow has been seen, so that any report now is being read again.
+  pub readonly is_over: Bool = false,
+}
   // Every later phase comes only after a commit, and a gap that has its patch is never poured for.
   claim (@phase == :pouring) == (@shift.at == @shift.patches.size)
   claim if @phase == :finished { @shift.patches.size == @shift.jobs.size }
@@ -30,7 +35,8 @@ pub fn Play.new(take shift: Shift, is_on_report: Bool = false) -> Play {
   }
 
   if not shift.is_committed() { return Play { shift, phase: :pouring } }
-  Play { shift, phase: if is_on_report { :reviewing } else { :finished } }
+  if is_on_report { return Play { shift, phase: :reviewing } }
+  Play { shift, phase: :finished, is_over: true }
 }
 
 pub fn Play.can_pour(self) -> Bool { @phase == :pouring or @phase == :tinkering }
@@ -115,6 +121,7 @@ pub fn Play.move_on(edit self) -> ignorable Bool {
 
   if not @is_patch_up() { return false }
   @shift.next_job()
-  @phase = if @shift.is_finished() { :finished } else { :pouring }
+  @is_over = @shift.is_finished()
+  @phase = if @is_over { :finished } else { :pouring }
   true
 }

@@ -82,6 +82,9 @@ class Tab:
         assert "exceptionDetails" not in reply, reply
         return reply["result"].get("value")
 
+    def text(self):
+        return self.evaluate("document.body.innerText")
+
     def visit(self, address):
         self.call("Page.navigate", url=site_address() + address)
 
