@@ -48,3 +48,68 @@ test "a logbook that can't be read at all starts empty, and the player is told" 
   tab.reload()
   expect heading(tab) == "Gap 2 of 7" and tab.stored(:unsent, "logbook.unread") == "rain"
 }
+
+const barnaby = `[1,{"patches":[["lime"]],"average":66,"day":"2027-01-08"}]`
+const clementine = `[2,{"patches":[["foxglove"]],"average":37,"day":"2027-01-07"}]`
+const dougal = `[3,{"patches":[["mallard"]],"average":35,"day":"2027-01-06","is_on_report":true}]`
+
+fn logbook_of(entries: [Str]) -> Text { `{"entries":[` + entries.join(",") + "]}" }
+
+test "whichever part of an entry is damaged, the storms on each side of it are saved again" {
+  set_time_limit(5m)
+  tab = open_still()
+  for (part, damage) in [
+    ("[1,", "[0,"),
+    ("[1,", `["one",`),
+    ("[1,", "["),
+    ("[1,", "[2,"),
+    ("[1,", "[3,"),
+    ("patches", "patch"),
+    (`["lime"]`, "[]"),
+    (`"lime"`, `"\ud800"`),
+    ("66", "101"),
+    ("66", `66,"average":1e999`),
+    ("01-08", "02-30"),
+    ("}", `,"is_on_report":7}`),
+    ("}", "},1"),
+    (barnaby, "null"),
+    (barnaby, "[".repeat(300) + "]".repeat(300)),
+  ] {
+    tab.store(:unsent, "logbook", logbook_of([clementine, barnaby.replace(part, damage), dougal]))
+    tab.reload()
+    expect heading(tab) == "Gap 1 of 7"
+    for key in ["2", "s", "n"] { tab.press(key) }
+    again = barnaby.replace("01-08", "03-01")
+    expect tab.stored(:unsent, "logbook") == logbook_of([clementine, dougal, again])
+    expect tab.is_visible(message)
+  }
+}
+
+type Discovery = on_opening | in_an_earlier_build | at_once | at_a_commit | at_moving_on
+
+test "whenever damage is found, it's mentioned once, its text is kept and no other storm is lost" {
+  set_time_limit(5m)
+  found = each(Discovery.all)
+  damaged = logbook_of([clementine, dougal.replace("mallard", "teal")])
+  tab = open_still()
+  if found == :on_opening or found == :at_once { tab.store(:unsent, "logbook", damaged) }
+  if found == :in_an_earlier_build { tab.store(:local, "logbook", damaged) }
+  if found == :on_opening or found == :in_an_earlier_build { tab.reload() }
+  if found == :at_a_commit { tab.store(:unsent, "logbook", damaged, is_heard: false) }
+  expect tab.is_visible(message) == (Int(found) < Int(Discovery.at_a_commit))
+  for key in ["2", "s"] { tab.press(key) }
+
+  var kept = damaged
+  if found == :at_moving_on {
+    kept = damaged.replace("[[2,", "[" + barnaby.replace("}", `,"is_on_report":true}`) + ",[2,")
+    tab.store(:unsent, "logbook", kept, is_heard: false)
+  }
+
+  tab.press("n")
+  expect listed(tab) == "Storm Barnaby 66% Storm Clementine 37%"
+  expect tab.screen().split_text(message).list().size == 2
+  expect (tab.stored(:unsent, "logbook.unread") else tab.stored(:local, "logbook")) == kept
+  tab.reload()
+  expect heading(tab) == "Gap 2 of 7" and not tab.is_visible(message)
+  expect listed(tab) == "Storm Barnaby 66% Storm Clementine 37%"
+}
