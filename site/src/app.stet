@@ -10,7 +10,7 @@ import ./help_dialog { HelpDialog }
 import ./keys
 import ./logbook_dialog { LogbookDialog }
 import ./rules/job { Job }
-import ./rules/logbook { Logbook }
+import ./rules/logbook { Logbook, salvage }
 import ./rules/mixing { can_color, swamping_example }
 import ./rules/pigments { Pigment }
 import ./rules/results { results_of, trial_of }
@@ -32,7 +32,8 @@ claim never uses Job.best except [jobs_after, results_of]
 
 // Nothing gets round those by committing a copy of the shift, or making up one that has a patch.
 claim never uses Shift.commit except [game.commit_and_save]
-claim never uses Shift.new except [Logbook.resume]
+claim never uses Shift.new except [Logbook.resume, salvage]
+claim never uses salvage except [game.read_saved]
 
 claim never uses Logbook.resume except [
   game.as_saved,

@@ -47,6 +47,11 @@ test "a logbook that can't be read at all starts empty, and the player is told" 
   patch_lazily(tab, 1)
   tab.reload()
   expect heading(tab) == "Gap 2 of 7" and tab.stored(:unsent, "logbook.unread") == "rain"
+
+  tab.store(:unsent, "logbook", "hail")
+  for key in ["3", "s", "n"] { tab.press(key) }
+  expect tab.stored(:unsent, "logbook.unread") == "rain"
+  expect tab.stored(:unsent, "logbook.unread.2") == "hail"
 }
 
 const barnaby = `[1,{"patches":[["lime"]],"average":66,"day":"2027-01-08"}]`
@@ -112,4 +117,37 @@ test "whenever damage is found, it's mentioned once, its text is kept and no oth
   tab.reload()
   expect heading(tab) == "Gap 2 of 7" and not tab.is_visible(message)
   expect listed(tab) == "Storm Barnaby 66% Storm Clementine 37%"
+}
+
+test "an earlier build's logbook doesn't stand in for a later one that can't be read" {
+  tab = open_still()
+  tab.store(:local, "logbook", helpers.saved_lime)
+  tab.reload()
+  expect heading(tab) == "Gap 2 of 7" and not tab.is_visible(message)
+  tab.store(:unsent, "logbook", "rain")
+  tab.reload()
+  expect heading(tab) == "Gap 1 of 7" and tab.is_visible(message)
+}
+
+test "a damaged text is kept even if the tab already had all that could be read of it" {
+  tab = open_still()
+  tab.store(:unsent, "logbook", logbook_of([clementine]))
+  damaged = logbook_of([clementine, "null"])
+  tab.store(:unsent, "logbook", damaged, is_heard: each(true, false))
+  for key in ["2", "s"] { tab.press(key) }
+  expect tab.stored(:unsent, "logbook.unread") == damaged and tab.is_visible(message)
+}
+
+test "a patch that couldn't be saved over damage is saved with the next, beside the other storms" {
+  set_time_limit(2m)
+  tab = open_still()
+  damaged = logbook_of([clementine, "null"])
+  tab.store(:unsent, "logbook", damaged)
+  tab.set_storage_full(true)
+  for key in ["2", "s", "n"] { tab.press(key) }
+  tab.set_storage_full(false)
+  for key in ["3", "s"] { tab.press(key) }
+  tab.reload()
+  expect listed(tab) == "Storm Barnaby 76% Storm Clementine 37%"
+  expect tab.stored(:unsent, "logbook.unread") == damaged
 }

@@ -2,9 +2,10 @@
 import storage
 import widgets/toasts
 import ./address
+import ./damage
 import ./motion
 import ./rules/judging { verdict }
-import ./rules/logbook { Logbook }
+import ./rules/logbook { Logbook, salvage }
 import ./rules/pigments { Pigment }
 import ./rules/play { Phase, Play }
 import ./rules/storm { StormNumber, jobs_after }
@@ -29,9 +30,11 @@ task wait_for_recovery {
 
 // `:unsent` is the area that outlasts a killed browser. A logbook that an earlier build kept in the
 // usual area stands in until the first save, which carries it over.
-live earlier = storage.slot("logbook", Logbook())
-live saved = storage.slot("logbook", @earlier.value, area: :unsent)
+live earlier = storage.slot("logbook", Logbook(), from_text: read_saved)
+live saved = storage.slot("logbook", @earlier.value, from_text: read_saved, area: :unsent)
 pub live logbook = @saved.value
+
+fn read_saved(text: Str) -> Logbook? { salvage(text) }
 
 pub var storm = address.storm
 var play = as_saved(@storm)
@@ -54,6 +57,7 @@ task keep_up {
 pub fn catch_up() {
   // A tab that was asleep may have missed another's save.
   @saved.read_again()
+  damage.mention()
   if @storm != address.storm {
     @was_overruled = false
     return start(address.storm)
@@ -84,6 +88,7 @@ fn as_saved(number: StormNumber) -> Play { @logbook.resume(number, jobs_after(nu
 // The recipe is saved before it's stirred, so a reload can't take it back.
 fn commit_and_save() -> Bool {
   if not @play.commit() { return false }
+  damage.set_aside()
   (number, work, day) = (@storm, @shift, address.local_date())
   @was_overruled = not @saved.change(it => it.record(number, work, day))
   if @was_overruled { start(number) }
@@ -127,6 +132,7 @@ pub fn review(index: Int) { @play.review(index) }
 pub fn move_on() {
   if not @play.move_on() { return }
   @was_overruled = false
+  damage.set_aside()
   (number, work) = (@storm, @shift)
   @saved.change(it => it.move_on(number, work))
 }

@@ -6,7 +6,7 @@ import ./judging { Score }
 import ./mixing { Recipe }
 import ./play { Play }
 import ./shift { Shift, can_be_poured }
-import ./storm { StormNumber }
+import ./storm { StormNumber, jobs_after }
 
 pub data Entry {
   patches: List<Recipe>,
@@ -171,4 +171,32 @@ pub fn Logbook.news_for(self, storm: StormNumber, play: Play) -> News {
 
   has_moved_on = saved.shift.patches == play.shift.patches and saved.phase != :reviewing
   if has_moved_on and play.is_patch_up() and not play.is_over { :gone_on } else { :nothing }
+}
+
+// A saved logbook, with its entries left unread.
+data Pages is Json { entries: List<json.RawJson> }
+
+// Reads a saved logbook an entry at a time, so that damage to one doesn't lose the others.
+pub fn salvage(text: Str) -> Logbook {
+  pages = json.try_decode<Pages>(text) else return Logbook()
+  bind(pages.entries.filter_map(page => json.try_decode<(StormNumber, Entry)>(page.text())))
+}
+
+fn bind(readable: [(StormNumber, Entry)]) -> Logbook {
+  // No storm that can be read is lost, and none is made up.
+  claim every page in readable { result.entries.has(page.0) }
+  claim every storm, entry in result.entries { readable.has((storm, entry)) }
+
+  var entries = Map<StormNumber, Entry>()
+  for (storm, entry) in readable {
+    // If a number comes twice, one of the two has been damaged.
+    if not entries.has(storm) or could_belong_to(entry, storm) { entries[storm] = entry }
+  }
+
+  Logbook { entries }
+}
+
+fn could_belong_to(entry: Entry, storm: StormNumber) -> Bool {
+  shift = Shift(jobs_after(storm), entry.patches)
+  shift.patches == entry.patches and judging.average(shift.scores()) == entry.average
 }
