@@ -1,0 +1,45 @@
+// A phone that's held sideways.
+import test_tabs { BoundingBox, BrowserTab, css, open_blank_tab, wait }
+import ./helpers { heading, rainbow_color, wait_for_a_frame }
+
+with test_tabs
+
+data Phone { width: Int, height: Int }
+
+fn Phone.open(self, is_still: Bool) -> BrowserTab {
+  tab = open_blank_tab()
+  tab.add_touch_screen()
+  tab.resize(@width, @height)
+  tab.set_reduced_motion(is_still)
+  tab.set_frame_rate(4)
+  tab.visit("/?storm=1")
+  tab
+}
+
+// Each match is wholly on the screen, and none covers another.
+fn Phone.expect_together(self, tab: BrowserTab, selectors: [Str]) {
+  boxes = selectors.flat_map(selector => tab.bounding_boxes(css(selector)))
+  for i, box in boxes {
+    expect box.x >= 0.0 and box.x + box.width <= F64(@width)
+    expect box.y >= 0.0 and box.y + box.height <= F64(@height)
+    expect not boxes[..i].any(other => other.overlaps(box))
+  }
+}
+
+const take_back = `[aria-label^="Take back"]`
+
+test "five cans fit beside their target, and then the patch shows with its score" {
+  set_time_limit(5m)
+  phone = each(Phone { width: 844, height: 390 }, Phone { width: 667, height: 375 })
+  tab = phone.open(true)
+  helpers.patch_lazily(tab, 6)
+  expect tab.count(css(".can")) == 5 and tab.is_visible("Match this blue")
+  phone.expect_together(tab, ["#mat", ".can", "output", take_back, ".panel .primary"])
+
+  tab.set_reduced_motion(each(true, false))
+  for label in ["Pour Mallard Green", "Commit and stir"] { tab.tap(label) }
+  wait(3s)
+  wait_for_a_frame()
+  expect heading(tab) == "62% · The seam shows" and rainbow_color(tab, 36.0, 288.5) == "#00a29d"
+  phone.expect_together(tab, ["#scene", "h2"])
+}
