@@ -16,7 +16,6 @@ It's written in Stet, whose pages are experimental. It has only been tried in Ch
 
 - **Should tinkering wait until the rainbow is whole?** Every band's color is on show, and paints are the same in every storm, so a gap can be tried out in any finished one that has its cans. The gap just before has all the paints that are needed about once in 250. Waiting would stop that, but not a second tab on a finished storm.
 - **Should a commit be refused when it can't be saved?** The game goes on, and so a reload gives a second guess. Refusing would shut out anyone whose browser keeps nothing.
-- **Should the page scroll up to the rainbow at a commit?** On a phone that's held sideways, the patch goes up out of sight. Scrolling would move the bench away instead.
 
 ## The rules
 
@@ -68,6 +67,7 @@ Nothing checks how the sounds sound.
 - A gap gets one try. Patches are saved in the browser as they're committed, but a half-filled bucket isn't.
 - A storm whose entry can't be read starts afresh, and the others stay. If the text isn't JSON with a list of entries, as when a quote mark is missing, the logbook starts empty. The page says so on each visit until the next save, which first copies the text to `logbook.unread` if there's room. Of two entries with one number, the one that fits that storm is kept. A patch that can be read, but couldn't have been poured from its gap's cans, is dropped with those after it, and gets no message.
 - Today's storm goes by your own calendar, and doesn't change under you at midnight.
+- A window that's at most 480 pixels high, and from 544 to 1023 wide, is taken for a phone held sideways. The rainbow and the target then stay beside the cans, and only the middle of the panel scrolls. Below 640 by 300, the cans may need that too.
 - The page is light unless you've asked for high contrast, since a dark surround changes how paints look. It holds still if your device asks for less motion.
 
 ## The code

@@ -94,3 +94,55 @@ main {
   .panel > footer p { font-size: 0.8rem }
   .panel > footer button { padding-inline: 0.7rem }
 }
+
+/* A phone that's held sideways has the sky and the mat beside the panel, and only the panel's middle
+   scrolls. The bench's own sheets have this query too. */
+@media (orientation: landscape) and (height <= 30rem) and (34rem <= width < 64rem) {
+  :root { --sky-width: min(43vw, 96dvh) }
+
+  /* The sky is as high as a rainbow of its width, with the header above that. */
+  main {
+    grid-template: calc(0.525 * var(--sky-width) + 3.25rem) minmax(0, 1fr) / var(--sky-width) minmax(0, 1fr);
+    height: 100dvh;
+  }
+
+  main:not(:has(#mat)) .outdoors { grid-row: span 2 }
+
+  .outdoors {
+    > header { padding: 0.3rem 0.3rem 0 0.5rem }
+    h1 { font-size: clamp(0.8rem, 4.8cqw, 1.2rem) }
+    hgroup p { margin: 0; font-size: 0.7rem; line-height: 1.2 }
+  }
+
+  .tools {
+    gap: 0.15rem;
+
+    button { width: 2.5rem; padding: 0 }
+    .wide-only { display: none }
+  }
+
+  .bench { display: contents }
+
+  .bench > .panel {
+    grid-area: 1 / 2 / -1;
+    grid-template-rows: auto minmax(0, 1fr) auto;
+    gap: 0.3rem;
+    padding: 0.5rem;
+
+    > :not(header, footer) { max-height: 100%; overflow: hidden auto }
+    > :is(header, footer) p { font-size: 0.8rem; line-height: 1.25 }
+    > footer p { flex-basis: 3rem }
+    > footer button { min-height: 2.75rem; padding-inline: 0.6rem; font-size: 0.85rem }
+    > footer svg { display: none }
+    h2 { font-size: 1.2rem }
+  }
+
+  /* Messages lie on the foot of the mat. */
+  .toasts, #notices {
+    --toasts-inset: auto auto 0.25rem 0.25rem;
+
+    inset: var(--toasts-inset);
+    width: calc(var(--sky-width) - 0.5rem);
+    font-size: 0.8rem;
+  }
+}

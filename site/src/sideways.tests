@@ -62,7 +62,7 @@ test "every screen of a storm keeps the rainbow in sight, with controls that sui
   for _ in 0..7 {
     phone.expect_playable(tab)
     cans = tab.bounding_boxes(css(".can"))
-    for _ in 0..10 { tab.press("1") }
+    for _ in 0..16 { tab.press("1") }
     expect tab.bounding_boxes(css(".can")) == cans
     tab.tap("Commit and stir")
     wait(2s)
@@ -86,4 +86,7 @@ test "a message covers neither the rainbow nor the controls" {
   tab = phone.open(true)
   tab.store(:unsent, "logbook", "rain")
   phone.expect_together(tab, ["#scene", ".panel", "[data-kind=warning]"])
+  tab.set_storage_full(true)
+  helpers.patch_lazily(tab, 1)
+  phone.expect_together(tab, ["#scene", ".panel", "#notices > *"])
 }

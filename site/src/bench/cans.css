@@ -48,3 +48,14 @@ li { flex: 0 1 7.75rem; min-width: 0; margin: 0; display: grid; grid-template: 1
   .counter button:last-child { display: none }
   .counter output { flex: 1; padding-right: 0.5rem; text-align: center }
 }
+
+@media (orientation: landscape) and (height <= 30rem) and (34rem <= width < 64rem) {
+  .cans { gap: 0.2rem }
+  .can svg { width: min(100%, 21dvh) }
+  .can :is(.name, small) { font-size: 0.75rem }
+
+  /* The plus gives its room to the minus, which has to suit a thumb. */
+  .counter button { flex: none; width: 2.75rem; height: 2.75rem }
+  .counter button:last-child { display: none }
+  .counter output { flex: 1; font-size: 0.95rem; text-align: center }
+}

@@ -12,3 +12,8 @@ figcaption {
 }
 
 .is-dark figcaption { color: white }
+
+@media (orientation: landscape) and (height <= 30rem) and (34rem <= width < 64rem) {
+  figure { min-height: 0; margin: 0.5rem 0 0.5rem 0.5rem }
+  figcaption { inset: 0.6rem auto auto 0.75rem; font-size: 1.1rem }
+}

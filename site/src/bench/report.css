@@ -43,3 +43,12 @@ p { margin: 0; font-size: 0.875rem; line-height: 1.35 }
 @media (width < 44rem) {
   .findings { grid-template-columns: minmax(0, 1fr) }
 }
+
+@media (orientation: landscape) and (height <= 30rem) and (34rem <= width < 64rem) {
+  .findings { grid-template: auto / repeat(2, minmax(0, 1fr)); gap: 0.6rem; padding: 0.25rem }
+  .findings > :global(figure) { grid-column: span 2 }
+  .recipe { grid-template-columns: 2rem minmax(0, 1fr); column-gap: 0.5rem }
+  .note { padding: 0.6rem }
+  .note h3 { font-size: 1rem }
+  p { font-size: 0.8rem }
+}

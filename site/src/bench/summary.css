@@ -40,3 +40,9 @@ li { margin: 0 }
   ul { grid-template-columns: repeat(4, minmax(0, 1fr)); gap: 0.75rem 0.5rem }
   .target { height: 5.5rem }
 }
+
+@media (orientation: landscape) and (height <= 30rem) and (34rem <= width < 64rem) {
+  ul { grid-template-columns: repeat(4, minmax(0, 1fr)); gap: 0.4rem; padding-top: 3px }
+  .target { height: 16dvh }
+  .patch { width: 11dvh }
+}
