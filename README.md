@@ -2,7 +2,7 @@
 
 A storm has torn seven gaps in the rainbow. For each one you see the missing color and a few cans of paint, and you order a recipe in scoops. There's no stirring until you commit. Then the patch goes up in front of the whole village, beside the best recipe and a note on which pigment you underestimated.
 
-Press a can to pour a scoop, and then **Commit and stir**. Once a patch is up, **Tinker with it** stirs after every scoop, without changing your score. There's a new storm each day, and more in the logbook. A link such as `?storm=1` gives everyone the same cans. The keys are 1 to 5 to pour, Backspace to take back, S to stir, T to tinker and N to move on.
+Press a can to pour a scoop, and then **Commit and stir**. Once a patch is up, **Tinker with it** stirs after every scoop, without changing your score. There's a new storm each day, and more in the logbook. A storm reopens where you left it, which is the latest patch's report until you've moved on. A link such as `?storm=1` gives everyone the same cans. The keys are 1 to 5 to pour, Backspace to take back, S to stir, T to tinker and N to move on.
 
     stet run --watch    # serves it at http://127.0.0.1:8080
     stet test           # needs Node 22.15 or later, and Chromium
@@ -11,11 +11,6 @@ Press a can to pour a scoop, and then **Commit and stir**. Once a patch is up, *
     stet release        # writes the site to site/dist
 
 It's written in Stet, whose pages are experimental. It has only been tried in Chromium.
-
-## Questions for the owner
-
-- **Should tinkering wait until the rainbow is whole?** Every band's color is on show, and paints are the same in every storm, so a gap can be tried out in any finished one that has its cans. The gap just before has all the paints that are needed about once in 250. Waiting would stop that, but not a second tab on a finished storm.
-- **Should a commit be refused when it can't be saved?** The game goes on, and so a reload gives a second guess. Refusing would shut out anyone whose browser keeps nothing.
 
 ## The rules
 
@@ -30,7 +25,8 @@ These are proved, for the code in site/src/rules:
 - **A patch is what was in the bucket,** and comes only from the cans on offer. Pouring adds one scoop, and taking a paint back removes one scoop of it and nothing else. Once a patch is up, nothing in the shift changes it.
 - **The first patch in a gap is the one that the logbook keeps.** It takes every new patch that doesn't clash with one that it has, and leaves other storms alone. Going back to a storm restores all of its saved patches, up to any that couldn't have been poured from its cans.
 - **A storm reopens where it was left.** Once a commit is entered in the logbook, that's the patch's report. Once moving on is entered, it's the next gap with an empty bucket, or the whole rainbow. Entering it changes no patch, average or day, and a tab that's behind can't skip a later patch's report.
-- **A guess that another tab has beaten is never passed over.** The logbook refuses its commit, even if the recipe is the same, and says that it was overruled.
+- **A guess at a gap that another tab has patched is overruled.** The logbook says so to a tab that's pouring for it, and refuses its commit, even if the recipe is the same.
+- **Salvaging a logbook keeps every storm that has a readable entry,** and makes none up. Splitting the text into entries, and choosing between two with one number, are only tested.
 
 The compiler checks these for the whole page, by the claims at the top of site/src/app.stet:
 
@@ -50,21 +46,31 @@ These are only tested:
 - That the page shows what the rules work out, and draws the scoops unmixed. The tests read back its text, its chart and its canvases' pixels.
 - That paints keep their colors in dark mode, in high contrast and in a browser that darkens pages, and that the page stays light.
 - That a commit is saved under the right storm before it's stirred, and that a reload, a second tab or a killed browser then doesn't give a second guess.
+- That moving on is saved, and that a reload, a link, the logbook, Back and a new tab each reopen a storm where it was left.
+- That the page mentions another tab's patch and a damaged logbook, shows nothing of an overruled mix, and keeps a damaged text.
+- That a phone held sideways shows the rainbow, the target and every control together, with 44 pixels for a thumb. Four sizes are tried, from 640 by 300 to 956 by 440.
 
 Nothing checks how the sounds sound.
 
 ### Where one try isn't enforced
 
-- **If the browser can't save, a reload does give a second guess.** The page says that the save failed, and the game goes on. The patch is kept until the reload, and is saved with the next one if there's room by then. But if another tab has saved in between, this one can't save again until it's reloaded.
+- **If the browser can't save, a reload does give a second guess.** The page says that the save failed, and the game goes on. The patch is kept until the reload, and is saved with the next one if there's room by then. But if another tab has saved in between, this one can't save again, or hear of that tab's patches, until it's reloaded.
 - So do another browser, a private window, and clearing or editing what's saved. If two tabs commit within a few milliseconds, one patch may be lost.
 - A logbook from a build that didn't use the `:unsent` storage area is carried over once, at the next commit. After that, the two builds don't see each other's patches.
 - Every answer is worked out in the browser, so it's hidden from the screen and not from someone with a debugger.
 
+## Choices that the owner has settled
+
+- **Tinkering needn't wait until the rainbow is whole.** Every band's color is on show, and paints are the same in every storm, so a gap can be tried out in any patched one that has its cans, here or in another storm. The gap just before has all the paints that are needed about once in 250.
+- **A commit that can't be saved goes ahead, with its warning.** A reload then loses that patch and its report, and gives a second guess. If only the moving on couldn't be saved, a reload goes back to the report.
+- **To underestimate a pigment is to misjudge its strength, and pour too much.** Of several, the note blames the one whose excess, with nothing else wrong, would pull the color furthest the way that the patch went. That's a rule of thumb. The one that fell furthest short is named too, but never in the headline.
+- **The help keeps its five mixes.** They show how one blue and one yellow mix before any commit, but none of them can be a target.
+
 ## Choices that the brief left open
 
-- To underestimate a pigment is to misjudge its strength, and so pour too much of it. Of several, the note blames the one whose excess, with nothing else wrong, would pull the color furthest the way that the patch went. It also names the one that fell furthest short.
 - A score loses 5 points for each 0.01 of distance in Oklab, between the two colors as the screen shows them. A rainbow's score is the mean, rounded down.
-- A gap gets one try. Patches are saved in the browser as they're committed, but a half-filled bucket isn't.
+- A gap gets one try. Patches are saved in the browser as they're committed, but a half-filled bucket isn't, and nor is tinkering.
+- Tabs on one storm keep up with each other, so moving on in one moves the others on. Only a tab that was pouring for a gap, or whose patch lost a race, is told that it was patched elsewhere. That message stays until it's dismissed, or the player commits, moves on or leaves the storm.
 - A storm whose entry can't be read starts afresh, and the others stay. If the text isn't JSON with a list of entries, as when a quote mark is missing, the logbook starts empty. The page says so on each visit until the next save, which first copies the text to `logbook.unread` if there's room. Of two entries with one number, the one that fits that storm is kept. A patch that can be read, but couldn't have been poured from its gap's cans, is dropped with those after it, and gets no message.
 - Today's storm goes by your own calendar, and doesn't change under you at midnight.
 - A window that's at most 480 pixels high, and from 544 to 1023 wide, is taken for a phone held sideways. The rainbow and the target then stay beside the cans, and only the middle of the panel scrolls. Below 640 by 300, the cans may need that too.
@@ -72,6 +78,6 @@ Nothing checks how the sounds sound.
 
 ## The code
 
-In site/src, rules/ has the paints, the storms, the judging and the phases of play, with no vars or views. A view gets a stirred batch or a best recipe from rules/results.stet. game.stet has the state, scene/ draws the landscape, and bench/ has the controls and reports. The scripts in site/test drive Chromium themselves, for what a page test can't set up.
+In site/src, rules/ has the paints, the storms, the judging and the phases of play, with no vars or views. A view gets a stirred batch or a best recipe from rules/results.stet. game.stet has the state, damage.stet mentions and keeps a damaged logbook, scene/ draws the landscape, and bench/ has the controls and reports. The scripts in site/test drive Chromium themselves, for what a page test can't set up.
 
 The page uses Stet's look, icons, dialogs, toasts, shortcuts and data table. A recipe is shown as a bar of scoops, and the finished rainbow as a row of swatches, so neither is a table.

@@ -101,7 +101,8 @@ test "a patch from before reports were saved counts as moved on from" {
   tab = open_still()
   tab.store(:unsent, "logbook", saved_lime)
   tab.reload()
-  expect heading(tab) == "Gap 2 of 7" and not tab.is_visible("Some of your logbook couldn't be read.")
+  expect heading(tab) == "Gap 2 of 7"
+    and not tab.is_visible("Some of your logbook couldn't be read.")
 }
 
 test "moving on a day later changes neither the patch nor the day played" {
