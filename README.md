@@ -12,6 +12,20 @@ Press a can to pour a scoop, and then **Commit and stir**. Once a patch is up, *
 
 It's written in Stet, whose pages are experimental. It has only been tried in Chromium.
 
+## The paint book
+
+**Paint book** opens from every screen, and leaves the game as it was. It counts each patch in the logbook once it's up. Tinkering, overruled guesses, patches that were dropped as damaged and practice don't count.
+
+A patch loses 100 minus its score, all charged to the paint that its note's headline names. The book gives the totals, and then each paint with the patches that it went into, the notes that blamed it and its points lost. Most points lost comes first, and ties go by name. A paint's page has the five lowest-scoring patches that blamed it, with ties by storm number and then order of play.
+
+## Practice
+
+**Practice**, on a paint's page, opens that paint's lowest-numbered unfinished round, and so does **Next round**. Soot Black has none, since no rainbow color uses it. A round is a rainbow with three gaps, in different bands. Each offers the paint among three to five cans, and at least two need it. Every rule of a storm holds for a round, which is finished once you've pressed **See the rainbow**.
+
+Each paint has rounds 1 to 999,999, and its first ten all differ. A link such as `?practice=plum&round=1` gives everyone the same one. A link that also has a valid storm opens that storm, and one with a bad or missing paint or round opens today's.
+
+Practice never changes a storm, the logbook's list or the book's counts. The paint's page says how many rounds you've finished, and links to the five highest-numbered, with their scores. Damage to one saved round costs no other round or storm.
+
 ## The rules
 
 These are proved, for the code in site/src/rules:
