@@ -59,11 +59,11 @@ fn find_job(edit rng: Rng, band: Band, difficulty: Difficulty) -> Job {
     cans = rng.sample(Pigment.all, difficulty.paints + difficulty.spares)
     best = random_recipe(edit rng, cans[..difficulty.paints])
     job = Job(band, cans.sorted_by(can => Int(can)), best)
-    if band.could_be(job.target) and is_in_lowest_terms(job) and takes_thought(job) { return job }
+    if band.could_be(job.target) and is_worth_setting(job) { return job }
   }
 }
 
-fn random_recipe(edit rng: Rng, paints: [Pigment]) -> Recipe {
+pub fn random_recipe(edit rng: Rng, paints: [Pigment]) -> Recipe {
   var scoops: List<Pigment> = paints
   size = paints.size + 1 + rng.below(longest_recipe - paints.size)
   while scoops.size < size {
@@ -73,6 +73,8 @@ fn random_recipe(edit rng: Rng, paints: [Pigment]) -> Recipe {
 
   scoops.sorted_by(scoop => Int(scoop))
 }
+
+pub fn is_worth_setting(job: Job) -> Bool { is_in_lowest_terms(job) and takes_thought(job) }
 
 fn is_in_lowest_terms(job: Job) -> Bool {
   var divisor = 0
