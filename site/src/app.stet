@@ -14,21 +14,22 @@ import ./rules/logbook { Logbook, salvage }
 import ./rules/mixing { can_color, swamping_example }
 import ./rules/pigments { Pigment }
 import ./rules/results { results_of, trial_of }
+import ./rules/round { jobs_to_practice }
 import ./rules/shift { Shift }
 import ./rules/storm { jobs_after, name_of }
 import ./scene/scene { Scene }
 import ./sound
 
 // No stirring until you commit. Every mixed color, spectrum and score starts from how paints absorb
-// light, so these are the only ways for any view or handler to learn one. The first three don't see
+// light, so these are the only ways for any view or handler to learn one. The first four don't see
 // the bucket, and each of the others claims to give nothing for a job that hasn't been committed.
 claim never uses Pigment.absorption except [
-  can_color, swamping_example, jobs_after,
+  can_color, swamping_example, jobs_after, jobs_to_practice,
   Shift.stirred, Shift.scores, Shift.patch_color, results_of, trial_of,
 ]
 
 // The best recipe stays hidden until then too.
-claim never uses Job.best except [jobs_after, results_of]
+claim never uses Job.best except [jobs_after, jobs_to_practice, results_of]
 
 // Nothing gets round those by committing a copy of the shift, or making up one that has a patch.
 claim never uses Shift.commit except [game.commit_and_save]

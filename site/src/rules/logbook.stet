@@ -1,12 +1,14 @@
-// The record of every storm that's been worked on, which is kept in the browser.
+// The record of every storm that's been worked on, which is kept in the browser. Each paint's
+// practice has a Logbook too, and there a "storm" is one of its rounds.
 import json { Json }
 import time
 import ./job { Job }
 import ./judging { Score }
 import ./mixing { Recipe }
 import ./play { Play }
+import ./rainbow { Rainbow, Series }
 import ./shift { Shift, can_be_poured }
-import ./storm { StormNumber, jobs_after }
+import ./storm { StormNumber }
 
 pub data Entry {
   patches: List<Recipe>,
@@ -179,10 +181,11 @@ data Pages is Json { entries: List<json.RawJson> }
 // Reads a saved logbook an entry at a time, so that damage to one doesn't lose the others.
 pub fn salvage(text: Str) -> Logbook {
   pages = json.try_decode<Pages>(text) else return Logbook()
-  bind(pages.entries.filter_map(page => json.try_decode<(StormNumber, Entry)>(page.text())))
+  readable = pages.entries.filter_map(page => json.try_decode<(StormNumber, Entry)>(page.text()))
+  bind(:storms, readable)
 }
 
-fn bind(readable: [(StormNumber, Entry)]) -> Logbook {
+pub fn bind(series: Series, readable: [(StormNumber, Entry)]) -> Logbook {
   // No storm that can be read is lost, and none is made up.
   claim every page in readable { result.entries.has(page.0) }
   claim every storm, entry in result.entries { readable.has((storm, entry)) }
@@ -190,13 +193,15 @@ fn bind(readable: [(StormNumber, Entry)]) -> Logbook {
   var entries = Map<StormNumber, Entry>()
   for (storm, entry) in readable {
     // If a number comes twice, one of the two has been damaged.
-    if not entries.has(storm) or could_belong_to(entry, storm) { entries[storm] = entry }
+    if not entries.has(storm) or could_belong_to(entry, Rainbow { series, number: storm }) {
+      entries[storm] = entry
+    }
   }
 
   Logbook { entries }
 }
 
-fn could_belong_to(entry: Entry, storm: StormNumber) -> Bool {
-  shift = Shift(jobs_after(storm), entry.patches)
+fn could_belong_to(entry: Entry, rainbow: Rainbow) -> Bool {
+  shift = Shift(rainbow.jobs(), entry.patches)
   shift.patches == entry.patches and judging.average(shift.scores()) == entry.average
 }

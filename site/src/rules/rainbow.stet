@@ -1,0 +1,18 @@
+// Which rainbow is being patched: the one after a storm, or one in a paint's practice.
+import ./job { Job }
+import ./round { PracticePaint, jobs_to_practice }
+import ./storm { StormNumber, jobs_after }
+
+// Each series is numbered by itself, and has a Logbook of its own.
+pub type Series = storms | practice(PracticePaint)
+
+pub data Rainbow { series: Series, number: StormNumber }
+
+pub fn Rainbow.jobs(self) -> List<Job> {
+  claim not result.is_empty()
+
+  match @series {
+    :storms => jobs_after(@number)
+    :practice(paint) => jobs_to_practice(paint, @number)
+  }
+}
