@@ -1,13 +1,26 @@
-// The page's address says which storm is being played. Without one, it's today's.
+// The page's address says which storm or practice round is being played. Without one, it's today's
+// storm.
 import browser
 import router
 import time
+import ./rules/pigments { Pigment }
+import ./rules/rainbow { Rainbow }
+import ./rules/round { PracticePaint }
 import ./rules/storm { StormNumber }
 
 // This doesn't follow the clock, so that midnight can't take a storm away from someone.
 var today = todays_storm()
 
-pub live storm = number_in(router.query("storm")) else @today
+pub live rainbow = named_storm() else named_round() else Rainbow { series: :storms, number: @today }
+
+fn named_storm() -> Rainbow? {
+  Rainbow { series: :storms, number: try number_in(router.query("storm")) }
+}
+
+fn named_round() -> Rainbow? {
+  paint = try PracticePaint.of(try Pigment.from_name(try router.query("practice")))
+  Rainbow { series: :practice(paint), number: try number_in(router.query("round")) }
+}
 
 fn number_in(text: Text?) -> StormNumber? { StormNumber.of(try (try text).to_int()) }
 
@@ -23,6 +36,13 @@ pub fn go_to_todays_storm() { router.push("?storm={todays_storm()}") }
 // Six digits keep these clear of the days to come.
 pub fn go_to_another_storm() { router.push("?storm={100_000 + Random.below(900_000)}") }
 
-pub fn link_to(number: StormNumber) -> Text {
-  "{window.location.origin}{window.location.pathname}?storm={number}"
+pub fn query_for(wanted: Rainbow) -> Href {
+  match wanted.series {
+    :storms => "?storm={wanted.number}"
+    :practice(paint) => "?practice={paint.name}&round={wanted.number}"
+  }
+}
+
+pub fn link_to(wanted: Rainbow) -> Text {
+  "{window.location.origin}{window.location.pathname}{query_for(wanted)}"
 }

@@ -13,6 +13,8 @@ import ./rules/job { Job }
 import ./rules/logbook { Logbook, salvage }
 import ./rules/mixing { can_color, swamping_example }
 import ./rules/pigments { Pigment }
+import ./rules/practice
+import ./rules/rainbow { Rainbow }
 import ./rules/results { results_of, trial_of }
 import ./rules/round { jobs_to_practice }
 import ./rules/shift { Shift }
@@ -33,8 +35,9 @@ claim never uses Job.best except [jobs_after, jobs_to_practice, results_of]
 
 // Nothing gets round those by committing a copy of the shift, or making up one that has a patch.
 claim never uses Shift.commit except [game.commit_and_save]
-claim never uses Shift.new except [Logbook.resume, salvage]
+claim never uses Shift.new except [Logbook.resume, salvage, practice.salvage]
 claim never uses salvage except [game.read_saved]
+claim never uses practice.salvage except [game.read_rounds]
 
 claim never uses Logbook.resume except [
   game.as_saved,
@@ -60,7 +63,7 @@ view Page() {
       <header>
         <hgroup>
           <h1>"Paint for the Rainbow"</h1>
-          <p>"After {name_of(game.storm)}, No. {game.storm}"</p>
+          <p>{subtitle(game.rainbow)}</p>
         </hgroup>
         <Tools/>
       </header>
@@ -70,6 +73,13 @@ view Page() {
     if @reading == :logbook { <LogbookDialog on.close={@reading = none}/> }
     <toasts.ToastList/>
   </main>
+}
+
+fn subtitle(rainbow: Rainbow) -> Text {
+  match rainbow.series {
+    :storms => "After {name_of(rainbow.number)}, No. {rainbow.number}"
+    :practice(paint) => "Practicing {paint.label}, round {rainbow.number}"
+  }
 }
 
 view Tools() {

@@ -8,7 +8,8 @@ import ./rules/judging { verdict }
 import ./rules/logbook { Logbook, salvage }
 import ./rules/pigments { Pigment }
 import ./rules/play { Phase, Play }
-import ./rules/storm { StormNumber, jobs_after }
+import ./rules/practice { Practice }
+import ./rules/rainbow { Rainbow, Series }
 import ./sound
 
 // How long the stirring takes, and then the painting.
@@ -36,8 +37,25 @@ pub live logbook = @saved.value
 
 fn read_saved(text: Str) -> Logbook? { salvage(text) }
 
-pub var storm = address.storm
-var play = as_saved(@storm)
+live rounds = storage.slot(
+  "practice",
+  Practice(),
+  from_text: read_rounds,
+  to_text: Practice.text,
+  area: :unsent,
+)
+
+fn read_rounds(text: Str) -> Practice? { practice.salvage(text) }
+
+pub fn logbook_of(series: Series) -> Logbook {
+  match series {
+    :storms => @logbook
+    :practice(paint) => @rounds.value.logbook(paint)
+  }
+}
+
+pub var rainbow = address.rainbow
+var play = as_saved(@rainbow)
 var step_began = Clock.now()
 var was_overruled = false
 
@@ -49,7 +67,7 @@ pub live scores = @play.scores()
 
 // The address may change, or another tab may put up a patch or move on from one.
 task keep_up {
-  restart on address.storm, @logbook
+  restart on address.rainbow, @logbook, @rounds.value
 
   catch_up()
 }
@@ -57,15 +75,16 @@ task keep_up {
 pub fn catch_up() {
   // A tab that was asleep may have missed another's save.
   @saved.read_again()
+  @rounds.read_again()
   damage.mention()
-  if @storm != address.storm {
+  if @rainbow != address.rainbow {
     @was_overruled = false
-    return start(address.storm)
+    return start(address.rainbow)
   }
 
-  news = @logbook.news_for(@storm, @play)
+  news = logbook_of(@rainbow.series).news_for(@rainbow.number, @play)
   if news == :overruled and not @may_be_recovering { @was_overruled = true }
-  if news != :nothing { start(@storm) }
+  if news != :nothing { start(@rainbow) }
 }
 
 // This doesn't time out, since the player is most likely looking at the other tab.
@@ -77,21 +96,33 @@ task tell_of_other_tab {
   @was_overruled = false
 }
 
-fn start(number: StormNumber) {
+fn start(wanted: Rainbow) {
   commit.stop()
-  @storm = number
-  @play = as_saved(number)
+  @rainbow = wanted
+  @play = as_saved(wanted)
 }
 
-fn as_saved(number: StormNumber) -> Play { @logbook.resume(number, jobs_after(number)) }
+fn as_saved(wanted: Rainbow) -> Play {
+  logbook_of(wanted.series).resume(wanted.number, wanted.jobs())
+}
+
+// Changes the logbook of the rainbow that's being patched, and saves no other.
+fn save<R: Owned>(change: pure fn(edit Logbook) -> R) -> R {
+  match @rainbow.series {
+    :storms => {
+      damage.set_aside()
+      @saved.change(change)
+    }
+    :practice(paint) => @rounds.change(it => it.enter(paint, change))
+  }
+}
 
 // The recipe is saved before it's stirred, so a reload can't take it back.
 fn commit_and_save() -> Bool {
   if not @play.commit() { return false }
-  damage.set_aside()
-  (number, work, day) = (@storm, @shift, address.local_date())
-  @was_overruled = not @saved.change(it => it.record(number, work, day))
-  if @was_overruled { start(number) }
+  (number, work, day) = (@rainbow.number, @shift, address.local_date())
+  @was_overruled = not save(it => it.record(number, work, day))
+  if @was_overruled { start(@rainbow) }
   not @was_overruled
 }
 
@@ -132,7 +163,6 @@ pub fn review(index: Int) { @play.review(index) }
 pub fn move_on() {
   if not @play.move_on() { return }
   @was_overruled = false
-  damage.set_aside()
-  (number, work) = (@storm, @shift)
-  @saved.change(it => it.move_on(number, work))
+  (number, work) = (@rainbow.number, @shift)
+  save(it => it.move_on(number, work))
 }

@@ -15,6 +15,10 @@ pub fn pour(tab: BrowserTab, paint: Str, scoops: Int = 1) {
   for _ in 0..scoops { tab.click("Pour {paint}") }
 }
 
+pub fn press_all(tab: BrowserTab, keys: Str) {
+  for key in keys.chars { tab.press("{key}") }
+}
+
 // A canvas's color, at fractions of its width and height.
 pub fn color_in(tab: BrowserTab, canvas: Str, across: F64, down: F64) -> Text {
   box = tab.bounding_box(canvas)
@@ -57,6 +61,16 @@ pub fn patch_lazily(tab: BrowserTab, gaps: Int) {
     pour(tab, paint)
     tab.click("Commit and stir")
     tab.click(if i == 6 { "See the rainbow" } else { "Next gap" })
+  }
+}
+
+pub const plum_round = "/?practice=plum&round=1"
+
+// Finishes a round with one scoop of this paint in each gap.
+pub fn patch_with(tab: BrowserTab, paint: Str) {
+  for _ in 0..3 {
+    pour(tab, paint)
+    press_all(tab, "sn")
   }
 }
 

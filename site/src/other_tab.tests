@@ -1,6 +1,6 @@
 // A tab whose gap is patched elsewhere says so.
-import test_tabs { BrowserTab, css, wait }
-import ./helpers { heading, open_still, pour, save_unheard }
+import test_tabs { css, wait }
+import ./helpers { heading, open_still, pour, press_all, save_unheard }
 
 with test_tabs
 
@@ -38,10 +38,6 @@ type News = at_once | at_its_commit
 // The keys that the other tab presses, while this one holds a scoop from the first can. It commits
 // the same recipe or another, and then stays, moves on, patches the next gap or finishes the storm.
 const rivals = ["1s", "1sn", "1sn1s", "2s", "2sn", "2sn1sn1sn1sn1sn1sn1sn"]
-
-fn press_all(tab: BrowserTab, keys: Str) {
-  for key in keys.chars { tab.press("{key}") }
-}
 
 test "however its gap was patched, a tab says so, saves nothing and opens as a reload would" {
   set_time_limit(5m)

@@ -9,6 +9,8 @@ ul {
   list-style: none;
 }
 
+ul.few { grid-template-columns: repeat(3, minmax(0, 12rem)); justify-content: center }
+
 li { margin: 0 }
 
 .sample {

@@ -1,4 +1,4 @@
-// The end of the day: all seven patches, and what to do next.
+// The end of the day: all the patches, and what to do next.
 import icons { Icon }
 import widgets/toasts
 import ../address
@@ -29,15 +29,19 @@ table fruit(band: Band) -> Str {
 live rainbow_order =
   List.filled_by(game.scores.size, i => i).sorted_by(i => Int(game.shift.jobs[i].band))
 
-// The recipes are left out, so that a friend can play the same storm.
+// The recipes are left out, so that a friend can play the same rainbow.
 action copy_result(overall: Int) {
   skip if running
 
   scores = @rainbow_order.map(i => "{fruit(game.shift.jobs[i].band)}{game.scores[i]}").join(" ")
-  link = address.link_to(game.storm)
-  boast = "I patched the rainbow after {name_of(game.storm)}: {overall}%\n{scores}\n{link}"
-  if await Clipboard.write(boast) {
-    toasts.show("Your result is copied, with a link to this storm.", kind: :success)
+  (number, link) = (game.rainbow.number, address.link_to(game.rainbow))
+  (boast, noun) = match game.rainbow.series {
+    :storms => ("I patched the rainbow after {name_of(number)}", "storm")
+    :practice(paint) => ("I practiced {paint.label}, round {number}", "round")
+  }
+
+  if await Clipboard.write("{boast}: {overall}%\n{scores}\n{link}") {
+    toasts.show("Your result is copied, with a link to this {noun}.", kind: :success)
   } else {
     toasts.show("This browser wouldn't copy it. The link is {link}", kind: :error, duration: 0s)
   }
@@ -51,7 +55,7 @@ pub view Summary() {
       <h2 tabindex="-1" autofocus>"The rainbow is whole: {overall}%"</h2>
       <p>{reference(verdict(overall))}</p>
     </header>
-    <ul>
+    <ul class.few={game.rainbow.series != :storms}>
       for index in @rainbow_order {
         <li><Sample index={index}/></li>
       }
@@ -59,9 +63,12 @@ pub view Summary() {
     <footer>
       <p>"Choose a patch to read its note again."</p>
       <button on.click={copy_result(overall)}><Icon name={icons.share_2}/>"Copy result"</button>
-      <button class="primary" on.click={address.go_to_another_storm()}>
-        <Icon name={icons.cloud_lightning}/>"Another storm"
-      </button>
+      match game.rainbow.series {
+        :storms => <button class="primary" on.click={address.go_to_another_storm()}>
+          <Icon name={icons.cloud_lightning}/>"Another storm"
+        </button>
+        :practice(_) => <button on.click={address.go_to_todays_storm()}>"Today's storm"</button>
+      }
     </footer>
   </section>
 }

@@ -25,6 +25,17 @@ table gap_degrees(band: Band) -> F64 {
   :violet => 14.0
 }
 
+// A practice round leaves four bands whole, and those have no target to take their color from.
+table whole_color(band: Band) -> Color {
+  :red    => colors.rgb(229, 77, 88)
+  :orange => colors.rgb(250, 156, 74)
+  :yellow => colors.rgb(252, 220, 96)
+  :green  => colors.rgb(98, 192, 108)
+  :blue   => colors.rgb(52, 156, 214)
+  :indigo => colors.rgb(74, 86, 172)
+  :violet => colors.rgb(160, 92, 190)
+}
+
 fn radius_of(band: Band) -> F64 { outer_radius - band_width * (F64(Int(band)) + 0.5) }
 
 fn angle_in_gap(band: Band, along: F64) -> F64 {
@@ -39,9 +50,16 @@ pub fn point_in_gap(band: Band, along: F64, across: F64 = 0.0) -> Point {
   Point { x: radius * angle.sin(), y: center_y - radius * angle.cos() }
 }
 
+// A band that has no stripe has no gap.
 pub fn draw_rainbow(pen: Pen, stage: Stage, stripes: [Stripe]) {
   pen.line_cap = :butt
   draw_glow(pen, stage)
+  for band in Band.all {
+    if not stripes.any(stripe => stripe.band == band) {
+      stroke_arc(pen, band, -pi / 2.0, pi / 2.0, whole_color(band))
+    }
+  }
+
   for stripe in stripes { draw_stripe(pen, stripe) }
   pen.line_cap = :round
   for stripe in stripes {

@@ -24,11 +24,11 @@ pub view Scene() {
   <canvas
     id="scene"
     role="img"
-    aria-label="A rainbow over a village, with {game.scores.size} of its 7 gaps patched"
+    aria-label="A rainbow over a village, with {game.scores.size} of its {game.shift.jobs.size} gaps patched"
     on.mount={await animate(element)}
   ></canvas>
   if @opinion is some(given) {
-    <p class="remark">{remark(given, game.storm + game.shift.at)}</p>
+    <p class="remark">{remark(given, game.rainbow.number + game.shift.at)}</p>
   }
 }
 
