@@ -1,6 +1,6 @@
-// A logbook that's been damaged.
+// A logbook, or a practice round, that's been damaged.
 import test_tabs { BrowserTab, css }
-import ./helpers { heading, open_still, patch_lazily, pour }
+import ./helpers { heading, open_still, patch_lazily, plum_round, pour, press_all }
 
 with test_tabs
 
@@ -150,4 +150,42 @@ test "a patch that couldn't be saved over damage is saved with the next, beside 
   tab.reload()
   expect listed(tab) == "Storm Barnaby 76% Storm Clementine 37%"
   expect tab.stored(:unsent, "logbook.unread") == damaged
+}
+
+const practice_message = "Some of your practice couldn't be read."
+
+test "damage to a round loses no other round or storm, is mentioned once, and its text is kept" {
+  set_time_limit(5m)
+  tab = open_still()
+  tab.store(:unsent, "logbook", logbook_of([barnaby]))
+  saved = List.filled_by(3, i => helpers.saved_round(i + 1, ["plum"]))
+  (part, damage) = each((`["plum"]`, `["teal"]`), (`"entry"`, `"entry`), (`"round":1`, `"round":0`))
+  damaged = saved[1] + saved[0].replace(part, damage) + saved[2]
+  tab.visit(plum_round)
+  expect not tab.is_visible(practice_message)
+  tab.store(:unsent, "practice", damaged, is_heard: each(true, false))
+  expect heading(tab) == "Gap 1 of 3"
+  press_all(tab, "3sn")
+  expect tab.screen().split_text(practice_message).list().size == 2 and not tab.is_visible(message)
+  expect tab.stored(:unsent, "practice.unread") == damaged
+  expect tab.stored(:unsent, "logbook") == logbook_of([barnaby])
+
+  for round in 1..=3 {
+    tab.visit("/?practice=plum&round={round}")
+    tab.reload()
+    expect heading(tab) == "Gap 2 of 3" and not tab.is_visible(practice_message)
+  }
+}
+
+test "damage to both saves gets both messages, and each save is mended only by its own game" {
+  set_time_limit(2m)
+  tab = open_still(plum_round)
+  for key in ["logbook", "practice"] { tab.store(:unsent, key, "rain") }
+  tab.reload()
+  expect tab.is_visible(message) and tab.is_visible(practice_message)
+  press_all(tab, "3sn")
+  expect tab.stored(:unsent, "logbook") == "rain" and tab.stored(:unsent, "logbook.unread") is none
+  tab.reload()
+  expect heading(tab) == "Gap 2 of 3"
+  expect tab.is_visible(message) and not tab.is_visible(practice_message)
 }

@@ -110,10 +110,13 @@ fn as_saved(wanted: Rainbow) -> Play {
 fn save<R: Owned>(change: pure fn(edit Logbook) -> R) -> R {
   match @rainbow.series {
     :storms => {
-      damage.set_aside()
+      damage.set_aside(:logbook)
       @saved.change(change)
     }
-    :practice(paint) => @rounds.change(it => it.enter(paint, change))
+    :practice(paint) => {
+      damage.set_aside(:practice)
+      @rounds.change(it => it.enter(paint, change))
+    }
   }
 }
 

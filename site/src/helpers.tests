@@ -86,3 +86,10 @@ pub const saved_lime = `{"entries":[[1,{"patches":[["lime"]],"average":66,"day":
 pub fn save_unheard(from: BrowserTab, to: BrowserTab) {
   to.store(:unsent, "logbook", from.stored(:unsent, "logbook"), is_heard: false)
 }
+
+// The saved line for one of Plum Purple's rounds, with one scoop of each of these paints in turn.
+pub fn saved_round(round: Int, paints: [Str]) -> Text {
+  patches = paints.map(paint => "[\"{paint}\"]").join(",")
+  entry = `{"patches":[` + patches + `],"average":50,"day":"2027-01-08"}`
+  `{"paint":"plum","round":` + "{round}" + `,"entry":` + entry + "}\n"
+}
