@@ -31,7 +31,7 @@ spec fn saved_patches(logbook: Logbook, storm: StormNumber) -> [Recipe] {
 }
 
 // Whether a gap has a saved patch that counts. Neither it nor any before it may be damaged.
-spec fn is_patched(saved: [Recipe], jobs: [Job], gap: Int) -> Bool {
+pub spec fn is_patched(saved: [Recipe], jobs: [Job], gap: Int) -> Bool {
   0 <= gap < min(saved.size, jobs.size) and every i in 0..=gap { can_be_poured(saved[i], jobs[i]) }
 }
 
@@ -60,8 +60,14 @@ pub fn Logbook.resume(self, storm: StormNumber, jobs: [Job]) -> Play {
   }
 
   entry = @entries.get(storm) else return Play(Shift(jobs))
-  is_on_report = entry.is_on_report and entry.patches.size <= jobs.size
-  Play(Shift(jobs, entry.patches, is_on_report), is_on_report)
+  entry.resume(jobs)
+}
+
+pub fn Entry.resume(self, jobs: [Job]) -> Play {
+  require not jobs.is_empty()
+
+  is_on_report = @is_on_report and @patches.size <= jobs.size
+  Play(Shift(jobs, @patches, is_on_report), is_on_report)
 }
 
 // Whether there's a patch here that the shift lacks, as when it's being played in another tab too.

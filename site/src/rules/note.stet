@@ -4,16 +4,19 @@ import ./job { Job }
 import ./mixing { Recipe, has_larger_share, mix, the_same_shares_make_the_same_color }
 import ./pigments { Pigment }
 
-pub data Note { headline: Text, detail: Text }
+// `blamed` is the pigment that the headline names.
+pub data Note { headline: Text, detail: Text, blamed: Pigment? = none }
 
 // A patch that's off color gets one pigment blamed, which was overpoured. A perfect one gets none.
 pub spec fn is_fair(note: Note, job: Job, recipe: Recipe) -> Bool {
   if mix(recipe) == job.target {
-    note.headline == "Nothing was underestimated."
-      or note.headline == "A different recipe, and the very same color."
+    note.blamed is none
+      and (note.headline == "Nothing was underestimated."
+        or note.headline == "A different recipe, and the very same color.")
   } else {
     any pigment in recipe {
-      note.headline == "You underestimated {pigment.label}'s strength."
+      note.blamed == pigment
+        and note.headline == "You underestimated {pigment.label}'s strength."
         and has_larger_share(pigment, recipe, job.best())
     }
   }
@@ -37,6 +40,7 @@ pub fn note_on(job: Job, recipe: Recipe) -> Note {
   Note {
     headline: "You underestimated {culprit.label}'s strength.",
     detail: "{too_much(job, recipe, culprit)}{too_little(job, recipe)} {outcome(job, recipe)}",
+    blamed: culprit,
   }
 }
 
