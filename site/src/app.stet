@@ -5,10 +5,12 @@ import ./bench/order { Order }
 import ./bench/report { Report }
 import ./bench/summary { Summary }
 import ./bench/tinker { Tinker }
+import ./book/book_dialog { BookDialog }
 import ./game
 import ./help_dialog { HelpDialog }
 import ./keys
 import ./logbook_dialog { LogbookDialog }
+import ./marking
 import ./rules/job { Job }
 import ./rules/logbook { Logbook, salvage }
 import ./rules/mixing { can_color, swamping_example }
@@ -27,15 +29,15 @@ import ./sound
 // the bucket, and each of the others claims to give nothing for a job that hasn't been committed.
 claim never uses Pigment.absorption except [
   can_color, swamping_example, jobs_after, jobs_to_practice,
-  Shift.stirred, Shift.scores, Shift.patch_color, results_of, trial_of,
+  Shift.stirred, Shift.scores, Shift.patch_color, results_of, trial_of, marking.sheets_of,
 ]
 
 // The best recipe stays hidden until then too.
-claim never uses Job.best except [jobs_after, jobs_to_practice, results_of]
+claim never uses Job.best except [jobs_after, jobs_to_practice, results_of, marking.sheets_of]
 
 // Nothing gets round those by committing a copy of the shift, or making up one that has a patch.
 claim never uses Shift.commit except [game.commit_and_save]
-claim never uses Shift.new except [Logbook.resume, salvage, practice.salvage]
+claim never uses Shift.new except [Logbook.resume, salvage, practice.salvage, marking.sheets_of]
 claim never uses salvage except [game.read_saved]
 claim never uses practice.salvage except [game.read_rounds]
 
@@ -51,7 +53,7 @@ claim never uses Logbook.record except [game.commit_and_save]
 // Nothing else is written to the browser, so a saved patch can't be wiped to get another guess.
 claim never uses Storage.set except [game.commit_and_save, game.move_on, sound.toggle]
 
-type Paper = help | logbook
+type Paper = help | logbook | book
 
 // The dialog that's open.
 var reading: Paper? = none
@@ -71,6 +73,7 @@ view Page() {
     <Bench/>
     if @reading == :help { <HelpDialog on.close={@reading = none}/> }
     if @reading == :logbook { <LogbookDialog on.close={@reading = none}/> }
+    if @reading == :book { <BookDialog on.close={@reading = none}/> }
     <toasts.ToastList/>
   </main>
 }
@@ -91,6 +94,10 @@ view Tools() {
     <button aria-label="Logbook" on.click={@reading = :logbook}>
       <Icon name={icons.book_open}/>
       <span class="wide-only">"Logbook"</span>
+    </button>
+    <button aria-label="Paint book" on.click={@reading = :book}>
+      <Icon name={icons.palette}/>
+      <span class="wide-only">"Paint book"</span>
     </button>
     <button aria-label="Mute" aria-pressed={sound.is_muted} on.click={sound.toggle()}>
       <Icon name={if sound.is_muted { icons.volume_x } else { icons.volume_2 }}/>

@@ -55,7 +55,7 @@ pub fn logbook_of(series: Series) -> Logbook {
 }
 
 pub var rainbow = address.rainbow
-var play = as_saved(@rainbow)
+pub var play = as_saved(@rainbow)
 var step_began = Clock.now()
 var was_overruled = false
 
@@ -72,11 +72,15 @@ task keep_up {
   catch_up()
 }
 
-pub fn catch_up() {
-  // A tab that was asleep may have missed another's save.
+// A tab that was asleep may have missed another's save.
+pub fn read_again() {
   @saved.read_again()
   @rounds.read_again()
   damage.mention()
+}
+
+pub fn catch_up() {
+  read_again()
   if @rainbow != address.rainbow {
     @was_overruled = false
     return start(address.rainbow)

@@ -1,0 +1,60 @@
+// What the paint book says, from the sheets of the storms.
+import fields
+import ./ledger { Mark, Sheet }
+import ./pigments { Pigment }
+
+// How many patches a paint went into, how many notes blamed it, and the points that those lost.
+pub data Tally { paint: Pigment, patches: Int, notes: Int, lost: Int }
+pub Tally is fields.Fields
+
+pub data Book { patches: Int, perfect: Int, lost: Int, tallies: List<Tally> }
+
+spec fn all_marks(sheets: [Sheet]) -> [Mark] { sheets.flat_map(sheet => sheet.marks) }
+
+// What a patch costs a paint.
+spec fn charge(mark: Mark, paint: Pigment) -> Int {
+  if mark.blamed == paint { 100 - mark.score } else { 0 }
+}
+
+spec fn is_tally_of(tally: Tally, marks: [Mark]) -> Bool {
+  tally.patches == marks.count(mark => mark.recipe.has(tally.paint))
+    and tally.notes == marks.count(mark => mark.blamed == tally.paint)
+    and tally.lost == marks.sum(mark => charge(mark, tally.paint))
+}
+
+fn tally_for(paint: Pigment, marks: [Mark]) -> Tally {
+  claim result.paint == paint and is_tally_of(result, marks)
+
+  Tally {
+    paint,
+    patches: marks.count(mark => mark.recipe.has(paint)),
+    notes: marks.count(mark => mark.blamed == paint),
+    lost: marks.sum(mark => if mark.blamed == paint { 100 - mark.score } else { 0 }),
+  }
+}
+
+pub fn book_of(sheets: [Sheet]) -> Book {
+  spec all = all_marks(sheets)
+  claim result.patches == all.size and result.perfect == all.count(mark => mark.score == 100)
+  claim result.lost == all.sum(mark => 100 - mark.score)
+
+  // Each paint is listed once, with the most points lost first, and ties by name.
+  claim is_permutation(result.tallies.map(tally => tally.paint), Pigment.all)
+  claim every tally in result.tallies { is_tally_of(tally, all) }
+  claim every i in 1..result.tallies.size {
+    (above, below) = (result.tallies[i - 1], result.tallies[i])
+    above.lost > below.lost or (above.lost == below.lost and above.paint.label <= below.paint.label)
+  }
+
+  // No point goes uncharged, and none is charged twice.
+  claim result.tallies.sum(tally => tally.lost) == result.lost
+
+  marks = sheets.flat_map(sheet => sheet.marks)
+  tallies = Pigment.all.map(paint => tally_for(paint, marks))
+  Book {
+    patches: marks.size,
+    perfect: marks.count(mark => mark.score == 100),
+    lost: marks.sum(mark => 100 - mark.score),
+    tallies: tallies.sorted_by(tally => (-tally.lost, tally.paint.label)),
+  }
+}
