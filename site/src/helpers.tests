@@ -64,6 +64,14 @@ pub fn patch_lazily(tab: BrowserTab, gaps: Int) {
   }
 }
 
+// Patches all of storm 2 and then all of storm 1, with a scoop from the first can in each gap.
+pub fn patch_two_storms(tab: BrowserTab) {
+  for storm in [2, 1] {
+    tab.visit("/?storm={storm}")
+    press_all(tab, "1sn".repeat(7))
+  }
+}
+
 pub const plum_round = "/?practice=plum&round=1"
 
 // Finishes a round with one scoop of this paint in each gap.

@@ -3,7 +3,7 @@ import icons { Icon }
 import ../game
 import ../rules/advice { scoops_of }
 import ../rules/judging { average, verdict }
-import ../rules/mixing { can_color }
+import ../rules/mixing { Recipe, can_color }
 import ../rules/pigments { Pigment }
 import ../rules/results { Batch, results_of }
 import ./spectrum { Spectrum }
@@ -11,7 +11,6 @@ import ./spectrum { Spectrum }
 pub view Report() {
   results = results_of(game.shift) else return
   (patch, best, note) = (results.patch, results.best, results.note)
-  cans = game.shift.job().cans
 
   <section class="panel">
     <header>
@@ -22,8 +21,8 @@ pub view Report() {
     </header>
     <div class="findings">
       <div class="recipes">
-        <RecipeCard id="yours" title="Your patch" batch={patch} cans={cans}/>
-        <RecipeCard id="best" title="Best recipe" batch={best} cans={cans}/>
+        <RecipeCard id="yours" title="Your patch" batch={patch}/>
+        <RecipeCard id="best" title="Best recipe" batch={best}/>
       </div>
       <aside class="note" aria-label="The foreman's note">
         <h3>{note.headline}</h3>
@@ -46,9 +45,8 @@ pub view MoveOn() {
 }
 
 // Every bar has the same length, so that two recipes' proportions can be compared.
-view RecipeCard(title: Str, batch: Batch, cans: List<Pigment>, ...div) {
+view RecipeCard(title: Str, batch: Batch, ...div) {
   recipe = batch.recipe
-  used = cans.filter(can => recipe.has(can))
 
   <div class="recipe" ...>
     <div class="swatch" style.background-color="{batch.color}"></div>
@@ -58,11 +56,16 @@ view RecipeCard(title: Str, batch: Batch, cans: List<Pigment>, ...div) {
         <span style.background-color="{can_color(scoop)}"></span>
       }
     </div>
-    <p>
-      for i, can in used key i {
-        if i > 0 { " + " }
-        <span>"{scoops_of(recipe, can)} {can.label}"</span>
-      }
-    </p>
+    <Scoops recipe={recipe}/>
   </div>
+}
+
+// The paints are in the order that their cans stand in.
+pub view Scoops(recipe: Recipe) {
+  <p>
+    for i, can in Pigment.all.filter(paint => recipe.has(paint)) key i {
+      if i > 0 { " + " }
+      <span>"{scoops_of(recipe, can)} {can.label}"</span>
+    }
+  </p>
 }

@@ -7,7 +7,7 @@ header {
   z-index: 3;
   display: flex;
   align-items: center;
-  justify-content: space-between;
+  gap: 0.5rem;
   margin: 0;
   padding: 0.6rem 0;
   background: inherit;
@@ -15,7 +15,7 @@ header {
   button { min-height: 2.75rem }
 }
 
-h2 { margin: 0; font-size: 1.45rem; outline: none }
+h2 { flex: 1; margin: 0; font-size: 1.45rem; outline: none }
 
 [role=status] { display: flex; align-items: center; gap: 0.5rem; margin: 0 }
 

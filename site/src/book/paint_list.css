@@ -22,7 +22,7 @@ p { margin: 0 }
   box-shadow: inset 0 0 0 1px rgb(0 0 0 / 0.14);
 }
 
-.name { font-weight: 600 }
+.name { color: var(--ink); font-weight: 600 }
 small { color: var(--muted-foreground) }
 
 /* It's a border, which high contrast keeps. */

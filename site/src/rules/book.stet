@@ -58,3 +58,27 @@ pub fn book_of(sheets: [Sheet]) -> Book {
     tallies: tallies.sorted_by(tally => (-tally.lost, tally.paint.label)),
   }
 }
+
+// Worst first, with ties by storm number and then order of play.
+spec fn is_no_better(mark: Mark, other: Mark) -> Bool {
+  mark.score < other.score
+    or (mark.score == other.score
+      and (mark.number < other.number or (mark.number == other.number and mark.gap <= other.gap)))
+}
+
+// The five lowest-scoring patches that blamed a paint.
+pub fn worst_patches(paint: Pigment, sheets: [Sheet]) -> List<Mark> {
+  spec all = all_marks(sheets)
+  claim result.size == min(5, all.count(mark => mark.blamed == paint))
+  claim every mark in result { all.has(mark) and mark.blamed == paint }
+  claim every i in 1..result.size { is_no_better(result[i - 1], result[i]) }
+
+  // None that's left out is worse than one that's shown.
+  claim every other in all {
+    other.blamed != paint or result.has(other) or every mark in result { is_no_better(mark, other) }
+  }
+
+  var blamed = sheets.flat_map(sheet => sheet.marks).filter(mark => mark.blamed == paint)
+  blamed.sort_by(mark => (mark.score, mark.number, mark.gap))
+  blamed[..min(5, blamed.size)]
+}

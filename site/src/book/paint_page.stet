@@ -1,0 +1,43 @@
+// One paint's page in the book.
+import ../bench/report { Scoops }
+import ../rules/book { worst_patches }
+import ../rules/ledger { Mark, Sheet }
+import ../rules/mixing { can_color }
+import ../rules/pigments { Pigment }
+import ../rules/storm { name_of }
+
+pub view PaintPage(paint: Pigment, sheets: List<Sheet>) {
+  live worst = worst_patches(paint, sheets)
+
+  <div class="title">
+    <span class="swatch" style.background-color="{can_color(paint)}"></span>
+    <h3 tabindex="-1" autofocus>{paint.label}</h3>
+    <small>{paint.strength.name}</small>
+  </div>
+  <h4>"The worst patches that blamed it"</h4>
+  if @worst.is_empty() {
+    <p class="muted">"No note has blamed it yet."</p>
+  } else {
+    <ol class="worst">
+      for mark in @worst key (mark.number, mark.gap) {
+        <Patch mark={mark}/>
+      }
+    </ol>
+  }
+}
+
+// A spot of the patch on a card of the target, as at the end of a storm.
+view Patch(mark: Mark) {
+  <li>
+    <span class="target" style.background-color="{mark.target}">
+      <span class="patch" style.background-color="{mark.color}"></span>
+    </span>
+    <h5>"{name_of(mark.number)}, No. {mark.number}, {mark.band.name}, {mark.score}%"</h5>
+    <dl>
+      <dt>"Your patch"</dt>
+      <dd><Scoops recipe={mark.recipe}/></dd>
+      <dt>"Best recipe"</dt>
+      <dd><Scoops recipe={mark.best}/></dd>
+    </dl>
+  </li>
+}
