@@ -3,6 +3,7 @@ import icons { Icon }
 import widgets/toasts
 import ../address
 import ../game
+import ../practice_button { PracticeButton }
 import ../rules/bands { Band }
 import ../rules/judging { Verdict, average, verdict }
 import ../rules/storm { name_of }
@@ -67,7 +68,10 @@ pub view Summary() {
         :storms => <button class="primary" on.click={address.go_to_another_storm()}>
           <Icon name={icons.cloud_lightning}/>"Another storm"
         </button>
-        :practice(_) => <button on.click={address.go_to_todays_storm()}>"Today's storm"</button>
+        :practice(paint) => {
+          <button on.click={address.go_to_todays_storm()}>"Today's storm"</button>
+          <PracticeButton key={game.rainbow} paint={paint}>"Next round"</PracticeButton>
+        }
       }
     </footer>
   </section>

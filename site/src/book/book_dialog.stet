@@ -26,9 +26,13 @@ pub view BookDialog(on.close) {
     </p>
     if @storms.sheets is some(sheets) {
       if @is_on_page and @chosen is some(paint) {
-        <PaintPage paint={paint} sheets={sheets}/>
+        <PaintPage paint={paint} sheets={sheets} on.open={on.close()}/>
       } else {
-        <PaintList sheets={sheets} focused={@chosen} on.choose={(@chosen, @is_on_page) = (value, true)}/>
+        <PaintList
+          sheets={sheets}
+          focused={@chosen}
+          on.choose={(@chosen, @is_on_page) = (value, true)}
+        />
       }
     }
   </dialog.Dialog>

@@ -28,7 +28,12 @@ pub view PaintList(sheets: List<Sheet>, focused: Pigment?, on.choose: Pigment) {
   <data_table.Table class="paints" table={@table} label="Paints" cards={false}>
     view cell(tally, field) {
       match field {
-        "paint" => <Paint tally={tally} most_lost={@most_lost} autofocus={tally.paint == focused} on.click={on.choose(tally.paint)}/>
+        "paint" => <Paint
+          tally={tally}
+          most_lost={@most_lost}
+          autofocus={tally.paint == focused}
+          on.click={on.choose(tally.paint)}
+        />
         "patches" => "{tally.patches.with_commas()}"
         "notes" => "{tally.notes.with_commas()}"
         else => "{tally.lost.with_commas()}"

@@ -5,7 +5,7 @@ small { color: var(--muted-foreground) }
 h3 { margin: 0; font-size: 1.3rem; outline: none }
 h4 { margin: 1.1rem 0 0.5rem; font-size: 1rem }
 h5 { margin: 0; font: 700 0.9rem/1.3 var(--font-sans) }
-p { margin: 0 }
+p { margin: 0.5rem 0 0 }
 
 ol { display: grid; gap: 0.75rem; margin: 0; padding: 0; list-style: none }
 

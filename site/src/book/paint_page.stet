@@ -4,9 +4,12 @@ import ../rules/book { worst_patches }
 import ../rules/ledger { Mark, Sheet }
 import ../rules/mixing { can_color }
 import ../rules/pigments { Pigment }
+import ../rules/round { PracticePaint }
 import ../rules/storm { name_of }
+import ./rounds { Rounds }
 
-pub view PaintPage(paint: Pigment, sheets: List<Sheet>) {
+// `on.open` is sent when a round has been opened.
+pub view PaintPage(paint: Pigment, sheets: List<Sheet>, on.open) {
   live worst = worst_patches(paint, sheets)
 
   <div class="title">
@@ -14,6 +17,11 @@ pub view PaintPage(paint: Pigment, sheets: List<Sheet>) {
     <h3 tabindex="-1" autofocus>{paint.label}</h3>
     <small>{paint.strength.name}</small>
   </div>
+  if PracticePaint.of(paint) is some(practiced) {
+    <Rounds paint={practiced} on.open={on.open()}/>
+  } else {
+    <p class="muted">"No rainbow color uses it, so it's best left in its can."</p>
+  }
   <h4>"The worst patches that blamed it"</h4>
   if @worst.is_empty() {
     <p class="muted">"No note has blamed it yet."</p>

@@ -34,6 +34,7 @@ test "a page has the five worst patches, with ties by storm number and then orde
     == "7 7 660 1 1 100 1 1 100 1 1 100"
 
   tab.click("Cloud White")
+  expect tab.is_visible("Practice")
   expect tab.texts(css(".worst h5")) == [
     "Storm Barnaby, No. 1, orange, 0%",
     "Storm Barnaby, No. 1, violet, 0%",
@@ -44,6 +45,7 @@ test "a page has the five worst patches, with ties by storm number and then orde
 
   for label in ["All paints", "Soot Black"] { tab.click(label) }
   expect tab.texts(css(".worst h5")) == ["Storm Clementine, No. 2, red, 0%"]
+  expect not tab.is_visible("Practice")
 }
 
 test "the book can be read by keyboard, and its keys never reach the game" {
