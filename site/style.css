@@ -89,6 +89,7 @@ main {
 }
 
 @media (width < 34rem) {
+  .outdoors hgroup p { font-size: 0.8rem }
   .tools { gap: 0.25rem }
   .tools button { padding-inline: 0.55rem }
   .panel > footer p { font-size: 0.8rem }
@@ -119,6 +120,12 @@ main {
 
     button { width: 2.5rem; padding: 0 }
     .wide-only { display: none }
+  }
+
+  /* Where four buttons would crowd the title, the last hangs in the corner beside the rainbow. */
+  @container (width < 22rem) {
+    .tools { position: relative }
+    .tools button:last-child { position: absolute; top: calc(100% + 0.15rem); right: 0 }
   }
 
   .bench { display: contents }

@@ -1,4 +1,4 @@
-// A phone that's held sideways.
+// A phone that's held sideways, and the paint book on one that's held either way.
 import test_tabs { BoundingBox, BrowserTab, css, open_blank_tab, wait }
 import ./helpers { heading, rainbow_color, wait_for_a_frame }
 
@@ -6,13 +6,13 @@ with test_tabs
 
 data Phone { width: Int, height: Int }
 
-fn Phone.open(self, is_still: Bool) -> BrowserTab {
+fn Phone.open(self, is_still: Bool, address: Str = "/?storm=1") -> BrowserTab {
   tab = open_blank_tab()
   tab.add_touch_screen()
   tab.resize(@width, @height)
   tab.set_reduced_motion(is_still)
   tab.set_frame_rate(4)
-  tab.visit("/?storm=1")
+  tab.visit(address)
   tab
 }
 
@@ -89,4 +89,43 @@ test "a message covers neither the rainbow nor the controls" {
   tab.set_storage_full(true)
   helpers.patch_lazily(tab, 1)
   phone.expect_together(tab, ["#scene", ".panel", "#notices > *"])
+}
+
+test "every screen of a round fits as a storm's does" {
+  set_time_limit(5m)
+  phone = each(Phone { width: 667, height: 375 }, Phone { width: 640, height: 300 })
+  tab = phone.open(true, "/?practice=primrose&round=999999")
+  for _ in 0..3 {
+    phone.expect_playable(tab)
+    phone.expect_together(tab, ["hgroup", ".tools button"])
+    helpers.press_all(tab, "1sn")
+  }
+
+  phone.expect_together(tab, ["#scene", "h2", ".sample", ".panel footer > *"])
+}
+
+test "the book's button is clear of the title, and the book never scrolls sideways" {
+  set_time_limit(5m)
+  (width, height) = each((390, 844), (667, 375), (320, 640))
+  phone = Phone { width, height }
+  tab = phone.open(true)
+  helpers.patch_two_storms(tab)
+  tab.store(:unsent, "practice", helpers.saved_round(999_999, ["plum", "plum", "plum"]))
+  phone.expect_together(tab, ["hgroup", ".tools button"])
+  tab.tap("Paint book")
+  expect tab.count(css(".paints td")) == 16 * 4
+  for next in ["Cloud White", "All paints", "Plum Purple", "Close"] {
+    expect not tab.overflows_horizontally(css("html, dialog, .paints, dialog :is(td, li, dd)"))
+    book = tab.bounding_box(css("dialog"))
+    for box in tab.bounding_boxes(css("dialog :is(td, li, button)")) {
+      expect 0.0 <= book.x <= box.x and box.x + box.width <= book.x + book.width <= F64(width)
+    }
+
+    tab.scroll_by(css("dialog"), 0.0, 2000.0)
+    wait(1s)
+    phone.expect_together(tab, ["dialog h2", "dialog header button"])
+    tab.tap(next)
+  }
+
+  expect tab.count(css("dialog")) == 0
 }

@@ -7,6 +7,7 @@
 
 h3 { margin: 0; font: 700 0.95rem/1.25 var(--font-sans) }
 p { margin: 0; font-size: 0.875rem; line-height: 1.35 }
+p span { white-space: nowrap }
 
 .recipes { display: grid; grid-auto-rows: 1fr }
 
@@ -18,7 +19,6 @@ p { margin: 0; font-size: 0.875rem; line-height: 1.35 }
   min-height: 5.25rem;
 
   h3 { padding-top: 0.3rem }
-  p span { white-space: nowrap }
   .swatch { grid-row: span 3; border-radius: 0.6rem 0.6rem 0 0 }
   &:last-child .swatch { border-radius: 0 0 0.6rem 0.6rem }
 }

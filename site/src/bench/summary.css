@@ -47,4 +47,5 @@ li { margin: 0 }
   ul { grid-template-columns: repeat(4, minmax(0, 1fr)); gap: 0.4rem; padding-top: 3px }
   .target { height: 16dvh }
   .patch { width: 11dvh }
+  .panel > .few + footer p { flex-basis: 100% }
 }

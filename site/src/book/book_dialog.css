@@ -1,4 +1,10 @@
-.book { width: min(44rem, 100% - 1rem); max-width: none; max-height: calc(100dvh - 1rem); padding: 0 1.25rem 1.25rem; scroll-padding-top: 4rem }
+.book {
+  width: min(44rem, 100% - 1rem);
+  max-width: none;
+  max-height: calc(100dvh - 1rem);
+  padding: 0 1.25rem 1.25rem;
+  scroll-padding-top: 5rem;
+}
 
 /* However far the book is scrolled, it can be closed. */
 header {

@@ -17,3 +17,8 @@ li { display: grid; grid-template: auto 1fr / 5rem minmax(0, 1fr); gap: 0.2rem 0
 dl { display: grid; grid-template-columns: auto minmax(0, 1fr); align-content: start; gap: 0.1rem 0.6rem; margin: 0 }
 dt { margin: 0; color: var(--muted-foreground); font-size: 0.875rem; font-weight: 400; line-height: 1.35 }
 dd { margin: 0 }
+
+@media (width < 34rem) {
+  li { grid-template-columns: 3.75rem minmax(0, 1fr) }
+  .patch { width: 2.25rem }
+}
