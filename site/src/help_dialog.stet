@@ -26,6 +26,18 @@ pub view HelpDialog(on.close) {
       <li>"Only the proportions matter, and not the order or the size of the batch."</li>
       <li>"You're scored on the color that you make, whatever the recipe."</li>
     </ul>
+    <p>
+      "The "
+      <strong>"Paint book"</strong>
+      " shows which paints keep fooling you. A patch loses 100 "
+      "minus its score, all charged to the paint that its note names. Choose a paint there to see "
+      "its worst patches."
+    </p>
+    <p>
+      <strong>"Practice"</strong> ", on a paint's page, gives you a round of three gaps that all "
+      "offer that paint, and at least two need it. Rounds stay out of the logbook and the book's "
+      "counts. The paint's page has their scores, so you can see whether you're improving."
+    </p>
     if not keys.commands.is_empty() {
       <details>
         <summary>"Keys that work now"</summary>

@@ -33,3 +33,9 @@ test "the help shows a fierce blue swamping a weak yellow" {
   expect is_painted(tab, "dialog ol li:first-child span", "0, 95, 171")
   expect not is_painted(tab, "dialog ol li:last-child span", "0, 95, 171")
 }
+
+test "the help explains the paint book and practice" {
+  tab = open_still()
+  tab.click("How to play")
+  expect tab.texts(css("dialog strong")) == ["Paint book", "Practice"]
+}

@@ -53,7 +53,7 @@ def faults(tab, heading):
             yield f"With {setting}, {heading!r} loses {len(lost)} of its {len(paints)} colors."
 
         # Someone who needs high contrast gets their own background.
-        if "forced-colors" not in features and heading != "How to play":
+        if "forced-colors" not in features and heading not in ["How to play", "Paint book"]:
             if read_back(tab, "main") != [[PAPER, True]]:
                 yield f"With {setting}, {heading!r} isn't light."
 
@@ -71,7 +71,12 @@ with tempfile.TemporaryDirectory(ignore_cleanup_errors=True) as profile, open_ta
     found += faults(tab, "Stir all you like")
     tab.press("n", *["1", "s", "n"] * 5)
     found += faults(tab, "The rainbow is whole")
-    tab.evaluate("document.querySelector('[aria-label=\"How to play\"]').click()")
+    tab.click("How to play")
     found += faults(tab, "How to play")
+    tab.click("Back to work")
+    tab.click("Paint book")
+    found += faults(tab, "Paint book")
+    tab.click("Cloud White")
+    found += faults(tab, "Paint book")
 
 assert not found, "\n".join(["", *found])

@@ -93,6 +93,10 @@ class Tab:
             for kind in ["keyDown", "keyUp"]:
                 self.call("Input.dispatchKeyEvent", type=kind, key=key)
 
+    def click(self, label):
+        self.evaluate(f"""[...document.querySelectorAll('button')]
+            .find(it => (it.ariaLabel ?? it.innerText) == {json.dumps(label)}).click()""")
+
     def wait_for_heading(self, text):
         deadline = time.monotonic() + 30
         while True:
