@@ -27,6 +27,7 @@ import ./sound
 // No stirring until you commit. Every mixed color, spectrum and score starts from how paints absorb
 // light, so these are the only ways for any view or handler to learn one. The first four don't see
 // the bucket, and each of the others claims to give nothing for a job that hasn't been committed.
+// The last is the paint book's, and takes its patches only from what's been saved.
 claim never uses Pigment.absorption except [
   can_color, swamping_example, jobs_after, jobs_to_practice,
   Shift.stirred, Shift.scores, Shift.patch_color, results_of, trial_of, marking.sheets_of,

@@ -33,6 +33,46 @@ fn tally_for(paint: Pigment, marks: [Mark]) -> Tally {
   }
 }
 
+spec fn is_ranked(tallies: [Tally]) -> Bool {
+  every i in 1..tallies.size {
+    (above, below) = (tallies[i - 1], tallies[i])
+    above.lost > below.lost or (above.lost == below.lost and above.paint.label <= below.paint.label)
+  }
+}
+
+fn worst_first(tallies: [Tally]) -> List<Tally> {
+  claim is_permutation(result, tallies) and is_ranked(result)
+  claim is_permutation(result.map(tally => tally.paint), tallies.map(tally => tally.paint))
+  claim result.sum(tally => tally.lost) == tallies.sum(tally => tally.lost)
+
+  tallies.sorted_by(tally => (-tally.lost, tally.paint.label))
+}
+
+proof fn a_patch_is_charged_once(mark: Mark) {
+  claim Pigment.all.sum(paint => charge(mark, paint)) == 100 - mark.score
+}
+
+proof fn every_point_is_charged_once(tallies: [Tally], marks: [Mark]) {
+  require tallies.map(tally => tally.paint) == Pigment.all
+  require every tally in tallies { is_tally_of(tally, marks) }
+  claim tallies.sum(tally => tally.lost) == marks.sum(mark => 100 - mark.score)
+
+  prove every mark in marks {
+    tallies.sum(tally => charge(mark, tally.paint)) == 100 - mark.score
+  } by {
+    a_patch_is_charged_once(mark)
+  }
+
+  // Adding up paint by paint comes to the same as adding up patch by patch.
+  sum_by_rows_or_columns(
+    tallies,
+    marks,
+    (tally, mark) => charge(mark, tally.paint),
+    tally => tally.lost,
+    mark => 100 - mark.score,
+  )
+}
+
 pub fn book_of(sheets: [Sheet]) -> Book {
   spec all = all_marks(sheets)
   claim result.patches == all.size and result.perfect == all.count(mark => mark.score == 100)
@@ -41,21 +81,20 @@ pub fn book_of(sheets: [Sheet]) -> Book {
   // Each paint is listed once, with the most points lost first, and ties by name.
   claim is_permutation(result.tallies.map(tally => tally.paint), Pigment.all)
   claim every tally in result.tallies { is_tally_of(tally, all) }
-  claim every i in 1..result.tallies.size {
-    (above, below) = (result.tallies[i - 1], result.tallies[i])
-    above.lost > below.lost or (above.lost == below.lost and above.paint.label <= below.paint.label)
-  }
+  claim is_ranked(result.tallies)
 
   // No point goes uncharged, and none is charged twice.
   claim result.tallies.sum(tally => tally.lost) == result.lost
 
   marks = sheets.flat_map(sheet => sheet.marks)
   tallies = Pigment.all.map(paint => tally_for(paint, marks))
+  prove tallies.map(tally => tally.paint) == Pigment.all
+  proof every_point_is_charged_once(tallies, marks)
   Book {
     patches: marks.size,
     perfect: marks.count(mark => mark.score == 100),
     lost: marks.sum(mark => 100 - mark.score),
-    tallies: tallies.sorted_by(tally => (-tally.lost, tally.paint.label)),
+    tallies: worst_first(tallies),
   }
 }
 
@@ -71,6 +110,10 @@ pub fn worst_patches(paint: Pigment, sheets: [Sheet]) -> List<Mark> {
   spec all = all_marks(sheets)
   claim result.size == min(5, all.count(mark => mark.blamed == paint))
   claim every mark in result { all.has(mark) and mark.blamed == paint }
+  claim every mark in result {
+    result.count(it => it == mark) <= all.count(it => it == mark)
+  }
+
   claim every i in 1..result.size { is_no_better(result[i - 1], result[i]) }
 
   // None that's left out is worse than one that's shown.

@@ -49,7 +49,16 @@ fn mark_of(number: StormNumber, gap: Int, job: Job, recipe: Recipe) -> Mark {
 }
 
 // One rainbow's marks, in order of play. It has a score once the player has seen it whole.
-pub data Sheet { number: StormNumber, marks: List<Mark>, score: Score? }
+pub type Sheet {
+  pub readonly number: StormNumber,
+  pub readonly marks: List<Mark>,
+  pub readonly score: Score?,
+}
+  claim every gap, mark in @marks { mark.number == @number and mark.gap == gap }
+  // The score is the mean of these marks, rounded down, so it tells of no other patch.
+  claim if @score is some(mean) {
+    mean * @marks.size <= @marks.sum(mark => mark.score) < (mean + 1) * @marks.size
+  }
 
 fn sheet_for(rainbow: Rainbow, entry: Entry) -> Sheet {
   spec jobs = rainbow.jobs()
@@ -65,7 +74,10 @@ fn sheet_for(rainbow: Rainbow, entry: Entry) -> Sheet {
     mark == mark_of(rainbow.number, gap, jobs[gap], entry.patches[gap])
   }
 
-  claim (result.score is not none) == (entry.resume(jobs).phase == :finished)
+  // It's finished once every gap is patched, and the player has moved on from the last report.
+  claim (result.score is not none)
+    == (result.marks.size == jobs.size
+      and not (entry.is_on_report and entry.patches.size == jobs.size))
   claim if result.score is not none {
     result.score == average(result.marks.map(mark => mark.score))
   }
@@ -78,16 +90,12 @@ fn sheet_for(rainbow: Rainbow, entry: Entry) -> Sheet {
   Sheet { number: rainbow.number, marks, score }
 }
 
-// A patch is saved before it's stirred, so the rainbow on the bench may be ahead of what's up.
-fn held_back(sheet: Sheet, patches_up: Size) -> Sheet {
-  if sheet.marks.size <= patches_up { return sheet }
-  Sheet { ..sheet, marks: sheet.marks[..patches_up], score: none }
-}
-
 data Marked { entry: Entry, sheet: Sheet }
 
 pub type Ledger { marked: Map<Rainbow, Marked> }
-  claim every rainbow, it in @marked { it.sheet == sheet_for(rainbow, it.entry) }
+  claim every rainbow, it in @marked {
+    it.sheet.number == rainbow.number and it.sheet == sheet_for(rainbow, it.entry)
+  }
 
 pub fn Ledger.new() -> Ledger { Ledger { marked: Map() } }
 
@@ -113,38 +121,50 @@ pub fn Ledger.sheets(
   claim (result is not none)
     == every number, entry in logbook.entries { @has_marked(Rainbow { series, number }, entry) }
 
-  // No sheet is out of date, and only the one on the bench is held back.
   claim if result is some(sheets) {
     sheets.map(sheet => sheet.number) == logbook.entries.keys() and every sheet in sheets {
-      rainbow = Rainbow { series, number: sheet.number }
       logbook.entries.get(sheet.number) is some(entry)
-        and if rainbow == on_bench {
-          sheet == held_back(sheet_for(rainbow, entry), play.scores().size)
-        } else {
-          sheet == sheet_for(rainbow, entry)
-        }
+        and is_shown_fairly(sheet, Rainbow { series, number: sheet.number }, entry, on_bench, play)
     }
   }
+
+  if logbook.entries.any((number, entry) => not @has_marked(Rainbow { series, number }, entry)) {
+    return none
+  }
+
+  logbook.entries.keys().map(number => @sheet(Rainbow { series, number }, on_bench, play))
+}
+
+// A sheet isn't out of date, and only the one on the bench may be cut short.
+spec fn is_shown_fairly(
+  sheet: Sheet,
+  rainbow: Rainbow,
+  entry: Entry,
+  on_bench: Rainbow,
+  play: Play,
+) -> Bool {
+  whole = sheet_for(rainbow, entry)
+  patches_up = play.shift.patches.size - (if play.phase is :stirring | :painting { 1 } else { 0 })
+  if rainbow == on_bench and whole.marks.size > patches_up {
+    sheet.marks == whole.marks[..patches_up] and sheet.score is none
+  } else {
+    sheet == whole
+  }
+}
+
+fn Ledger.sheet(self, rainbow: Rainbow, on_bench: Rainbow, play: Play) -> Sheet {
+  require @marked.has(rainbow)
+  claim result.number == rainbow.number
+  claim @marked.get(rainbow) is some(it)
+    and is_shown_fairly(result, rainbow, it.entry, on_bench, play)
 
   // Nothing is given away about a gap that's being poured for, stirred or painted.
-  claim if result is some(sheets)
-      and series == on_bench.series
-      and play.phase is :pouring | :stirring | :painting {
-    every sheet in sheets {
-      sheet.number != on_bench.number
-        or (sheet.score is none and every mark in sheet.marks { mark.gap < play.shift.at })
-    }
+  claim if rainbow == on_bench and play.phase is :pouring | :stirring | :painting {
+    every mark in result.marks { mark.gap < play.shift.at }
   }
 
-  var sheets = List<Sheet>()
-  for number, entry in logbook.entries {
-    rainbow = Rainbow { series, number }
-    it = try @marked.get(rainbow)
-    if it.entry != entry { return none }
-    sheets.push(
-      if rainbow == on_bench { held_back(it.sheet, play.scores().size) } else { it.sheet }
-    )
-  }
-
-  sheets
+  // A patch is saved before it's stirred, so the logbook may be ahead of what's up.
+  sheet = (@marked.get(rainbow) else panic("it has been marked")).sheet
+  if rainbow != on_bench or sheet.marks.size <= play.scores().size { return sheet }
+  Sheet { ..sheet, marks: sheet.marks[..play.scores().size], score: none }
 }

@@ -65,7 +65,12 @@ fn sort_out(lines: [Line]) -> Practice {
   }
 
   var logbooks = Map<PracticePaint, Logbook>()
-  for line in lines {
+  for at, line in lines {
+    invariant every earlier in lines[..at] { logbooks.has(earlier.paint) }
+    invariant every any_line in lines {
+      if logbooks.get(any_line.paint) is some(logbook) { logbook.entries.has(any_line.round) }
+    }
+
     if logbooks.has(line.paint) { continue }
     pages = lines.filter(other => other.paint == line.paint).map(it => (it.round, it.entry))
     logbooks[line.paint] = bind(:practice(line.paint), pages)

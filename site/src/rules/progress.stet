@@ -13,12 +13,16 @@ pub fn count_finished(sheets: [Sheet]) -> Int { sheets.count(sheet => sheet.scor
 
 // The five highest-numbered finished rounds, in rising order.
 pub fn latest_finishes(sheets: [Sheet]) -> List<Finish> {
+  spec finishes = sheets.filter_map(sheet => Finish { round: sheet.number, score: try sheet.score })
   claim result.size == min(5, sheets.count(sheet => sheet.score is not none))
   claim every finish in result {
     any sheet in sheets { sheet.number == finish.round and sheet.score == finish.score }
   }
 
   claim every i in 1..result.size { result[i - 1].round <= result[i].round }
+  claim every finish in result {
+    result.count(it => it == finish) <= finishes.count(it => it == finish)
+  }
 
   // A finished round is only left out for higher ones.
   claim every sheet in sheets {

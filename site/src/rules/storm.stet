@@ -64,6 +64,10 @@ fn find_job(edit rng: Rng, band: Band, difficulty: Difficulty) -> Job {
 }
 
 pub fn random_recipe(edit rng: Rng, paints: [Pigment]) -> Recipe {
+  claim result.size <= longest_recipe
+  claim every scoop in result { paints.has(scoop) }
+  claim every paint in paints { result.has(paint) }
+
   var scoops: List<Pigment> = paints
   size = paints.size + 1 + rng.below(longest_recipe - paints.size)
   while scoops.size < size {
