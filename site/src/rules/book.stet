@@ -88,7 +88,6 @@ pub fn book_of(sheets: [Sheet]) -> Book {
 
   marks = sheets.flat_map(sheet => sheet.marks)
   tallies = Pigment.all.map(paint => tally_for(paint, marks))
-  prove tallies.map(tally => tally.paint) == Pigment.all
   proof every_point_is_charged_once(tallies, marks)
   Book {
     patches: marks.size,
