@@ -18,7 +18,13 @@ test "a paint that was poured but never blamed has no patches on its page" {
   set_time_limit(2m)
   tab = open_still()
   press_all(tab, "11111122sn123sn113s")
-  for label in ["Paint book", "Cloud White"] { tab.click(label) }
+  tab.click("Paint book")
+
+  // Anywhere on a paint's row will do.
+  tab.point_at(css(".paints tr:nth-child(6)"), 600.0, 20.0)
+  tab.pointer_down()
+  tab.pointer_up()
+  expect tab.texts(css("dialog h3")) == ["Cloud White"]
   expect tab.count(css(".worst li")) == 0 and tab.is_visible("No note has blamed it yet.")
 }
 
