@@ -41,11 +41,15 @@ These are proved, for the code in site/src/rules:
 - **A storm reopens where it was left.** Once a commit is entered in the logbook, that's the patch's report. Once moving on is entered, it's the next gap with an empty bucket, or the whole rainbow. Entering it changes no patch, average or day, and a tab that's behind can't skip a later patch's report.
 - **A guess at a gap that another tab has patched is overruled.** The logbook says so to a tab that's pouring for it, and refuses its commit, even if the recipe is the same.
 - **Salvaging a logbook keeps every storm that has a readable entry,** and makes none up. Splitting the text into entries, and choosing between two with one number, are only tested.
+- **A round has three gaps in different bands.** Each offers its paint among three to five cans, and at least two need it. It's played and entered by the same rules as a storm, so all that's above holds for it, apart from the seven bands. Entering a round changes no other, and salvaging keeps every round whose line can be read. Finding a round's own entry, and splitting the text into lines, are only tested.
+- **Every point lost in a storm is charged to exactly one paint,** the one that its note's headline names. The paints' points add up to the total. Each paint's three numbers, their order and the five worst patches are as described above.
+- **The book counts each saved patch once,** up to any that's been dropped as damaged, and never from an out-of-date entry. **It gets nothing of a gap that's being poured for, stirred or painted here,** nor a round's score that includes one.
+- **A round counts as finished just when all of its patches are up and you've moved on from the last.** The next round is the lowest that isn't, and the five that are listed are the highest that are. The count of them is only tested.
 
 The compiler checks these for the whole page, by the claims at the top of site/src/app.stet:
 
 - No view or handler can mix paints or read a best recipe, except through the rules above. The only other mixed colors that it can get are the targets, and the five fixed examples in the help.
-- The only patches that a view can get are those that were committed here or read from the browser's storage.
+- The only patches that a view can get, in play or in the book, are those that were committed here or read from the browser's storage.
 - There's one way to commit, and only that, moving on and the mute button write to the browser's storage.
 
 The proofs stop at the values that the rules hand over. None says what a view draws, or that the browser keeps what it's given. They take it that Stet's vars and views work as documented.
@@ -57,12 +61,17 @@ These are only tested:
 - That none of the help's examples can be a target.
 - That the search for a storm's jobs ends, with colors that look like a rainbow, and none that one can or one scoop of each would nearly match. The tests try a sample. In one run by hand, the search ended for all 999,999 storms.
 - That a number always gives the same storm. The bands, targets, cans and best recipes of 600 are pinned, including each daily storm of 2027.
+- The same two things for rounds, of which 50 are pinned for each paint, and that each paint's first ten differ in their targets.
+- That practice never changes a storm, its saved patches or the book's counts. Rounds are saved under a key of their own, and the tests compare the storms' text before and after.
+- That the book is given the storms' logbook and the game as they are now. A script plays 365 storms, and compares every figure and page in the book with its own tally of their notes. It also checks that the book says it's working, and can be closed meanwhile.
+- That reloads, links, other tabs, and failed or damaged saves treat a round as they do a storm.
 - That the page shows what the rules work out, and draws the scoops unmixed. The tests read back its text, its chart and its canvases' pixels.
 - That paints keep their colors in dark mode, in high contrast and in a browser that darkens pages, and that the page stays light.
 - That a commit is saved under the right storm before it's stirred, and that a reload, a second tab or a killed browser then doesn't give a second guess.
 - That moving on is saved, and that a reload, a link, the logbook, Back and a new tab each reopen a storm where it was left.
 - That the page mentions another tab's patch and a damaged logbook, shows nothing of an overruled mix, and keeps a damaged text.
-- That a phone held sideways shows the rainbow, the target and every control together, with 44 pixels for a thumb. Four sizes are tried, from 640 by 300 to 956 by 440.
+- That a phone held sideways shows the rainbow, the target and every control together, with 44 pixels for a thumb. Four sizes are tried, from 640 by 300 to 956 by 440, and two for a round.
+- That the book works by keyboard, and needs no sideways scrolling at 320, 390 or 667 pixels wide.
 
 Nothing checks how the sounds sound.
 
@@ -86,12 +95,15 @@ Nothing checks how the sounds sound.
 - A gap gets one try. Patches are saved in the browser as they're committed, but a half-filled bucket isn't, and nor is tinkering.
 - Tabs on one storm keep up with each other, so moving on in one moves the others on. Only a tab that was pouring for a gap, or whose patch lost a race, is told that it was patched elsewhere. That message stays until it's dismissed, or the player commits, moves on or leaves the storm.
 - A storm whose entry can't be read starts afresh, and the others stay. If the text isn't JSON with a list of entries, as when a quote mark is missing, the logbook starts empty. The page says so on each visit until the next save, which first copies the text to `logbook.unread` if there's room. Of two entries with one number, the one that fits that storm is kept. A patch that can be read, but couldn't have been poured from its gap's cans, is dropped with those after it, and gets no message.
+- Rounds are saved under `practice`, a line to each, so even a missing quote mark loses only its own round. Damage there gets its own message until practice is next saved, which first copies the text to `practice.unread`. A round with a dropped patch is unfinished again. A patch that couldn't be saved goes with the next of its own kind, storm or round.
+- A round's gaps have three, four and five cans, in that order, and any one of them may be the gap that doesn't need the paint. Its four whole bands have fixed colors. Some paints have few recipes, so a target can come round again, or be one that the book shows from a storm.
+- Nothing is saved for the book. It makes each storm up again the first time that it's opened in a visit, which took 7 to 11 seconds for 365 storms, and is instant after that. Rounds are checked in the same way, at about 6 seconds for 1,000 of one paint.
 - Today's storm goes by your own calendar, and doesn't change under you at midnight.
-- A window that's at most 480 pixels high, and from 544 to 1023 wide, is taken for a phone held sideways. The rainbow and the target then stay beside the cans, and only the middle of the panel scrolls. Below 640 by 300, the cans may need that too.
+- A window that's at most 480 pixels high, and from 544 to 1023 wide, is taken for a phone held sideways. The rainbow and the target then stay beside the cans, and only the middle of the panel scrolls. On the smaller ones, the mute button goes under the paint book's. Below 640 by 300, the cans may need scrolling too.
 - The page is light unless you've asked for high contrast, since a dark surround changes how paints look. It holds still if your device asks for less motion.
 
 ## The code
 
-In site/src, rules/ has the paints, the storms, the judging and the phases of play, with no vars or views. A view gets a stirred batch or a best recipe from rules/results.stet. game.stet has the state, damage.stet mentions and keeps a damaged logbook, scene/ draws the landscape, and bench/ has the controls and reports. The scripts in site/test drive Chromium themselves, for what a page test can't set up.
+In site/src, rules/ has the paints, the storms, the judging and the phases of play, with no vars or views. A view gets a stirred batch or a best recipe from rules/results.stet, and the marks of saved patches from rules/ledger.stet, by way of marking.stet. game.stet has the state, damage.stet mentions and keeps a damaged save, scene/ draws the landscape, bench/ has the controls and reports, and book/ has the paint book. The scripts in site/test drive Chromium themselves, for what a page test can't set up.
 
-The page uses Stet's look, icons, dialogs, toasts, shortcuts and data table. A recipe is shown as a bar of scoops, and the finished rainbow as a row of swatches, so neither is a table.
+The page uses Stet's look, icons, dialogs, toasts, shortcuts and data table. A recipe is shown as a bar of scoops, and the finished rainbow as a row of swatches, so neither is a table. Nor are a paint's five patches and five rounds, which are swatches and links.
