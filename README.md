@@ -26,6 +26,16 @@ Each paint has rounds 1 to 999,999, and its first ten all differ. A link such as
 
 Practice never changes a storm, the logbook's list or the book's counts. The paint's page says how many rounds you've finished, and links to the five highest-numbered, with their scores. Damage to one saved round costs no other round or storm.
 
+## Sending a patch
+
+**Copy link**, on any patch's report, copies a link such as `?storm=1&gap=3&patch=2cloud-1plum` or `?practice=plum&round=1&gap=1&patch=3cloud-1plum`. Gaps count from 1, in order of play. The recipe is the one that you committed, with its paints in the cans' order. If the browser won't copy the link, the page shows it.
+
+The link opens its storm or round, with a card headed **A friend's patch**. That gives the band, the recipe, its color on the target's, and its score. Closing the card leaves the game as it was, and takes `gap` and `patch` out of the address. Opening a link never changes your patches, your scores or your paint book.
+
+**The card waits until your own patch for that gap is up.** Anyone can type a recipe into a link, so an earlier card would be a way to stir before you commit. Until then the page says that a patch is waiting, and for which gap, and the link stays in the address.
+
+A link with `gap` or `patch` needs both, and a valid storm or round that has that gap. Its paints may come in any order. Each must be one of that gap's cans, named once, with at least one scoop, and there may be 16 scoops in all at most. Otherwise the page says "That link's patch couldn't be read.", and opens what it would have opened without them.
+
 ## The rules
 
 These are proved, for the code in site/src/rules:
@@ -88,6 +98,7 @@ Nothing checks how the sounds sound.
 - **A commit that can't be saved goes ahead, with its warning.** A reload then loses that patch and its report, and gives a second guess. If only the moving on couldn't be saved, a reload goes back to the report.
 - **To underestimate a pigment is to misjudge its strength, and pour too much.** Of several, the note blames the one whose excess, with nothing else wrong, would pull the color furthest the way that the patch went. That's a rule of thumb. The one that fell furthest short is named too, but never in the headline.
 - **The help keeps its five mixes.** They show how one blue and one yellow mix before any commit, but none of them can be a target.
+- **A target may come round again** in practice, and **the logbook's average may include a patch that's being stirred.**
 
 ## Choices that the brief left open
 
