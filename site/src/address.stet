@@ -3,6 +3,8 @@
 import browser
 import router
 import time
+import ./rules/mixing { Recipe }
+import ./rules/patch_link { spell }
 import ./rules/pigments { Pigment }
 import ./rules/rainbow { Rainbow }
 import ./rules/round { PracticePaint }
@@ -45,4 +47,9 @@ pub fn query_for(wanted: Rainbow) -> Href {
 
 pub fn link_to(wanted: Rainbow) -> Text {
   "{window.location.origin}{window.location.pathname}{query_for(wanted)}"
+}
+
+// `at` counts from 0, and a link's gaps from 1.
+pub fn link_to_patch(wanted: Rainbow, at: Int, patch: Recipe) -> Text {
+  "{link_to(wanted)}&gap={at + 1}&patch={spell(patch)}"
 }

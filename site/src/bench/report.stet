@@ -1,5 +1,7 @@
 // How a patch did, beside the best recipe.
 import icons { Icon }
+import ../address
+import ../copying { copy_or_show }
 import ../game
 import ../rules/advice { scoops_of }
 import ../rules/judging { average, verdict }
@@ -7,6 +9,13 @@ import ../rules/mixing { Recipe, can_color }
 import ../rules/pigments { Pigment }
 import ../rules/results { Batch, results_of }
 import ./spectrum { Spectrum }
+
+action copy_link(patch: Recipe) {
+  skip if running
+
+  link = address.link_to_patch(game.rainbow, game.shift.at, patch)
+  await copy_or_show(link, link, "A link to this patch is copied.")
+}
 
 pub view Report() {
   results = results_of(game.shift) else return
@@ -31,6 +40,7 @@ pub view Report() {
       <Spectrum mixed={patch} target={best}/>
     </div>
     <footer>
+      <button on.click={copy_link(patch.recipe)}>"Copy link"</button>
       <button on.click={game.tinker()}>"Tinker with it"</button>
       <MoveOn/>
     </footer>

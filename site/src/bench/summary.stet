@@ -1,7 +1,7 @@
 // The end of the day: all the patches, and what to do next.
 import icons { Icon }
-import widgets/toasts
 import ../address
+import ../copying { copy_or_show }
 import ../game
 import ../practice_button { PracticeButton }
 import ../rules/bands { Band }
@@ -41,11 +41,8 @@ action copy_result(overall: Int) {
     :practice(paint) => ("I practiced {paint.label}, round {number}", "round")
   }
 
-  if await Clipboard.write("{boast}: {overall}%\n{scores}\n{link}") {
-    toasts.show("Your result is copied, with a link to this {noun}.", kind: :success)
-  } else {
-    toasts.show("This browser wouldn't copy it. The link is {link}", kind: :error, duration: 0s)
-  }
+  success = "Your result is copied, with a link to this {noun}."
+  await copy_or_show("{boast}: {overall}%\n{scores}\n{link}", link, success)
 }
 
 pub view Summary() {
