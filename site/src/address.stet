@@ -1,10 +1,10 @@
 // The page's address says which storm or practice round is being played. Without one, it's today's
-// storm.
+// storm. It may also have a patch that a friend has sent.
 import browser
 import router
 import time
 import ./rules/mixing { Recipe }
-import ./rules/patch_link { spell }
+import ./rules/patch_link { SentPatch, read_patch, spell }
 import ./rules/pigments { Pigment }
 import ./rules/rainbow { Rainbow }
 import ./rules/round { PracticePaint }
@@ -13,7 +13,9 @@ import ./rules/storm { StormNumber }
 // This doesn't follow the clock, so that midnight can't take a storm away from someone.
 var today = todays_storm()
 
-pub live rainbow = named_storm() else named_round() else Rainbow { series: :storms, number: @today }
+live named = named_storm() else named_round()
+pub live rainbow = @named else Rainbow { series: :storms, number: @today }
+pub live sent_patch = named_patch()
 
 fn named_storm() -> Rainbow? {
   Rainbow { series: :storms, number: try number_in(router.query("storm")) }
@@ -22,6 +24,18 @@ fn named_storm() -> Rainbow? {
 fn named_round() -> Rainbow? {
   paint = try PracticePaint.of(try Pigment.from_name(try router.query("practice")))
   Rainbow { series: :practice(paint), number: try number_in(router.query("round")) }
+}
+
+fn named_patch() -> SentPatch? {
+  read_patch(try router.query("gap"), try router.query("patch"), (try @named).jobs())
+}
+
+// The rest of the address stays, and Back doesn't bring the patch up again.
+pub fn drop_patch() {
+  here = URL(window.location.href)
+  for name in ["gap", "patch"] { here.search_params.delete(name) }
+  rest = Href.on_this_site("{here.pathname}{here.search}{here.hash}")
+  router.replace(rest else query_for(@rainbow))
 }
 
 fn number_in(text: Text?) -> StormNumber? { StormNumber.of(try (try text).to_int()) }

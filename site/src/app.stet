@@ -6,6 +6,7 @@ import ./bench/report { Report }
 import ./bench/summary { Summary }
 import ./bench/tinker { Tinker }
 import ./book/book_dialog { BookDialog }
+import ./friends_patch { FriendsPatch }
 import ./game
 import ./help_dialog { HelpDialog }
 import ./keys
@@ -17,7 +18,7 @@ import ./rules/mixing { can_color, swamping_example }
 import ./rules/pigments { Pigment }
 import ./rules/practice
 import ./rules/rainbow { Rainbow }
-import ./rules/results { results_of, trial_of }
+import ./rules/results { card_for, results_of, trial_of }
 import ./rules/round { jobs_to_practice }
 import ./rules/shift { Shift }
 import ./rules/storm { jobs_after, name_of }
@@ -30,7 +31,8 @@ import ./sound
 // The last is the paint book's, and takes its patches only from what's been saved.
 claim never uses Pigment.absorption except [
   can_color, swamping_example, jobs_after, jobs_to_practice,
-  Shift.stirred, Shift.scores, Shift.patch_color, results_of, trial_of, marking.sheets_of,
+  Shift.stirred, Shift.scores, Shift.patch_color, results_of, trial_of, card_for,
+  marking.sheets_of,
 ]
 
 // The best recipe stays hidden until then too.
@@ -75,6 +77,7 @@ view Page() {
     if @reading == :help { <HelpDialog on.close={@reading = none}/> }
     if @reading == :logbook { <LogbookDialog on.close={@reading = none}/> }
     if @reading == :book { <BookDialog on.close={@reading = none}/> }
+    if @reading is none { <FriendsPatch/> }
     <toasts.ToastList/>
   </main>
 }

@@ -1,10 +1,13 @@
 // What the page may know of a job once it's been committed, and not before.
 import colors { Color }
+import ./bands { Band }
 import ./job { Job }
 import ./judging { Score }
 import ./mixing { Recipe, mix, spectrum }
 import ./note { Note, is_fair, note_on }
-import ./shift { Shift }
+import ./patch_link { SentPatch }
+import ./play { Play }
+import ./shift { Shift, can_be_poured, fits }
 
 // A recipe that's been stirred. `reflected` has a fraction for each Wavelength.
 pub data Batch { recipe: Recipe, color: Color, reflected: List<F64>, score: Score }
@@ -52,4 +55,32 @@ pub fn trial_of(shift: Shift) -> Batch? {
 
   if not shift.is_committed() { return none }
   stir(try Recipe.of(copy shift.bucket), shift.job())
+}
+
+pub data Card { band: Band, target: Color, patch: Batch }
+
+// A friend's patch. Anyone can type a recipe into a link, so this waits until the player's own
+// patch is up in that gap, or it would be a way to stir before committing.
+pub fn card_for(sent: SentPatch, play: Play) -> Card? {
+  spec jobs = play.shift.jobs
+  spec patches_up =
+    play.shift.patches.size - (if play.phase is :stirring | :painting { 1 } else { 0 })
+  claim never panics
+  claim (result is not none)
+    == (0 <= sent.at < patches_up and can_be_poured(sent.recipe, jobs[sent.at]))
+  claim if result is some(card) {
+    card.band == jobs[sent.at].band
+      and card.target == jobs[sent.at].target
+      and is_made_from(card.patch, sent.recipe, jobs[sent.at])
+  }
+
+  // No link tells of the gap that's being poured for, stirred or painted, or of one that's to come.
+  claim if play.phase is :pouring | :stirring | :painting and sent.at >= play.shift.at {
+    result is none
+  }
+
+  if not (0 <= sent.at < play.scores().size) { return none }
+  job = play.shift.jobs[sent.at]
+  if not fits(sent.recipe, job) { return none }
+  Card { band: job.band, target: job.target, patch: stir(sent.recipe, job) }
 }

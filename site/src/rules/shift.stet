@@ -8,7 +8,7 @@ import ./pigments { Pigment }
 // There's always room to double the best recipe.
 pub const bucket_size = 2 * longest_recipe
 
-fn fits(scoops: [Pigment], job: Job) -> Bool {
+pub fn fits(scoops: [Pigment], job: Job) -> Bool {
   scoops.size <= bucket_size and scoops.all(scoop => job.cans.has(scoop))
 }
 

@@ -1,0 +1,11 @@
+h2 { outline: none }
+h3 { margin: 0 0 0.25rem; font: 700 0.95rem/1.25 var(--font-sans) }
+strong { display: block; margin-top: 0.6rem; font-size: 1.1rem }
+button { min-height: 2.75rem }
+
+/* The words go under the colors where there's no room beside them. */
+.sent { display: flex; flex-wrap: wrap; align-items: center; gap: 1rem }
+.sent > :last-child { flex: 2 1 13rem }
+
+.target { flex: 1 1 9rem; display: grid; place-items: center; height: 7rem; border-radius: 0.75rem }
+.patch { width: 4.5rem; aspect-ratio: 1; border-radius: 50% }

@@ -1,0 +1,45 @@
+// The card for a patch that came in a link.
+import widgets/dialog
+import widgets/toasts
+import ./address
+import ./bench/report { Scoops }
+import ./game
+import ./rules/judging { verdict }
+import ./rules/results { card_for }
+
+// The game turns to a new address a moment after it changes.
+live sent = if game.rainbow == address.rainbow { address.sent_patch } else { none }
+live card = if @sent is some(sent) { card_for(sent, game.play) } else { none }
+
+task tell_of_wait {
+  run while @card is none
+  restart on @sent
+
+  patch = @sent else return
+  message = "A friend's patch for gap {patch.at + 1} will show once yours is up."
+  _ = await toasts.show_with_button(message, "OK", duration: 0s)
+}
+
+pub view FriendsPatch() {
+  if @card is some(card) {
+    <dialog.Dialog class="friend" aria-label="A friend's patch" on.close={address.drop_patch()}>
+      <h2 tabindex="-1" autofocus>"A friend's patch"</h2>
+      <div class="sent">
+        <div
+          class="target"
+          role="img"
+          aria-label="Their patch, on the {card.band.name} to match"
+          style.background-color="{card.target}"
+        >
+          <span class="patch" style.background-color="{card.patch.color}"></span>
+        </div>
+        <div>
+          <h3>"The {card.band.name} gap"</h3>
+          <Scoops recipe={card.patch.recipe}/>
+          <strong>"{card.patch.score}% · {verdict(card.patch.score).label}"</strong>
+        </div>
+      </div>
+      <footer><button class="primary" on.click={address.drop_patch()}>"Close"</button></footer>
+    </dialog.Dialog>
+  }
+}
