@@ -10,12 +10,16 @@ import ./rules/rainbow { Rainbow }
 import ./rules/round { PracticePaint }
 import ./rules/storm { StormNumber }
 
+const patch_names = ["gap", "patch"]
+
 // This doesn't follow the clock, so that midnight can't take a storm away from someone.
 var today = todays_storm()
 
 live named = named_storm() else named_round()
 pub live rainbow = @named else Rainbow { series: :storms, number: @today }
 pub live sent_patch = named_patch()
+pub live is_patch_unreadable =
+  @sent_patch is none and patch_names.any(name => router.query(name) is not none)
 
 fn named_storm() -> Rainbow? {
   Rainbow { series: :storms, number: try number_in(router.query("storm")) }
@@ -33,7 +37,7 @@ fn named_patch() -> SentPatch? {
 // The rest of the address stays, and Back doesn't bring the patch up again.
 pub fn drop_patch() {
   here = URL(window.location.href)
-  for name in ["gap", "patch"] { here.search_params.delete(name) }
+  for name in patch_names { here.search_params.delete(name) }
   rest = Href.on_this_site("{here.pathname}{here.search}{here.hash}")
   router.replace(rest else query_for(@rainbow))
 }

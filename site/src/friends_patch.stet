@@ -1,4 +1,5 @@
 // The card for a patch that came in a link.
+import router
 import widgets/dialog
 import widgets/toasts
 import ./address
@@ -18,6 +19,14 @@ task tell_of_wait {
   patch = @sent else return
   message = "A friend's patch for gap {patch.at + 1} will show once yours is up."
   _ = await toasts.show_with_button(message, "OK", duration: 0s)
+}
+
+task tell_of_bad_link {
+  run while address.is_patch_unreadable
+  restart on router.url
+
+  message = "That link's patch couldn't be read."
+  _ = await toasts.show_with_button(message, "OK", kind: :warning, duration: 0s)
 }
 
 pub view FriendsPatch() {

@@ -5,6 +5,7 @@ import ./helpers {
 
 with test_tabs
 
+const unreadable = "That link's patch couldn't be read."
 const violet_link = "/?storm=1&gap=3&patch=2cloud-1plum"
 
 const violet_card: List<Text> = [
@@ -79,6 +80,11 @@ test "a round's link has a card too" {
   for key in ["tab", "enter"] { tab.press(key) }
   expect shown(tab).is_empty() and tab.address() == plum_round
   expect heading(tab) == "The rainbow is whole: 32%" and all_saved(tab) == saved
+  expect not tab.is_visible(unreadable)
+
+  tab.visit("{plum_round}&gap=4&patch=3cloud-1plum")
+  expect tab.is_visible(unreadable) and shown(tab).is_empty()
+  expect heading(tab) == "The rainbow is whole: 32%"
 }
 
 test "a link can't stir for a gap that I haven't patched, and its card waits until mine is up" {
@@ -145,4 +151,40 @@ test "a waiting card goes with its storm, and opens once another tab has patched
   press_all(tab, "nt")
   tab.click("Close")
   expect heading(tab) == "66% · The seam shows"
+}
+
+test "a patch that can't be read is mentioned, and the link opens as it would have without it" {
+  set_time_limit(3m)
+  tab = open_still()
+  patch_lazily(tab, 7)
+  saved = all_saved(tab)
+  for query in [
+    "gap=0&patch=1lime", "gap=8&patch=1lime", "gap=1", "patch=1lime", "gap=1&patch=",
+    "gap=1&patch=lime", "gap=1&patch=1teal", "gap=1&patch=1plum", "gap=1&patch=1lime-1lime",
+    "gap=1&patch=0puddle-1lime", "gap=1&patch=13puddle-4lime",
+    "gap=1&patch=99999999999999999999lime", "gap=1&patch=1puddle-9223372036854775807lime", "gap",
+    "patch=", "gap=9007199254740993&patch=1lime", "gap=1&patch=%ff%lime",
+  ] {
+    tab.visit("/?storm=1&{query}")
+    expect tab.is_visible(unreadable) and shown(tab).is_empty()
+    expect heading(tab) == "The rainbow is whole: 61%"
+  }
+
+  tab.click("Another storm")
+  expect not tab.is_visible(unreadable) and all_saved(tab) == saved
+}
+
+test "a patch needs a storm or a round of its own, and isn't taken for one of today's" {
+  set_time_limit(2m)
+  tab = open_still("/")
+  press_all(tab, "1s")
+  tab.click("Copy link")
+  (_, todays) = (tab.copied() else "").cut('&')
+  for patch in ["gap=1&patch=1lime", todays else panic("the link has a patch")] {
+    for start in ["storm=0&", "practice=soot&round=1&", ""] {
+      tab.visit("/?{start}{patch}")
+      expect tab.is_visible(unreadable) and shown(tab).is_empty()
+      expect tab.texts(css("hgroup p"))[0].ends_with("No. {Clock.now().ms() / 86_400_000}")
+    }
+  }
 }
