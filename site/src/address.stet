@@ -18,6 +18,7 @@ var today = todays_storm()
 live named = named_storm() else named_round()
 pub live rainbow = @named else Rainbow { series: :storms, number: @today }
 pub live sent_patch = named_patch()
+
 pub live is_patch_unreadable =
   @sent_patch is none and patch_names.any(name => router.query(name) is not none)
 

@@ -38,6 +38,11 @@ pub view HelpDialog(on.close) {
       "offer that paint, and at least two need it. Rounds stay out of the logbook and the book's "
       "counts. The paint's page has their scores, so you can see whether you're improving."
     </p>
+    <p>
+      <strong>"Copy link"</strong> ", on a patch's report, lets you send that patch to a friend. "
+      "They get a card with your recipe, its color and its score, once their own patch for that "
+      "gap is up. Opening a link never changes anyone's patches or scores."
+    </p>
     if not keys.commands.is_empty() {
       <details>
         <summary>"Keys that work now"</summary>

@@ -34,8 +34,8 @@ test "the help shows a fierce blue swamping a weak yellow" {
   expect not is_painted(tab, "dialog ol li:last-child span", "0, 95, 171")
 }
 
-test "the help explains the paint book and practice" {
+test "the help explains the paint book, practice and sending a patch" {
   tab = open_still()
   tab.click("How to play")
-  expect tab.texts(css("dialog strong")) == ["Paint book", "Practice"]
+  expect tab.texts(css("dialog strong")) == ["Paint book", "Practice", "Copy link"]
 }

@@ -1,4 +1,5 @@
-// A phone that's held sideways, and the paint book on one that's held either way.
+// A phone that's held sideways, and the paint book and a friend's patch on one that's held either
+// way.
 import test_tabs { BoundingBox, BrowserTab, css, open_blank_tab, wait }
 import ./helpers { heading, rainbow_color, wait_for_a_frame }
 
@@ -69,7 +70,8 @@ test "every screen of a storm keeps the rainbow in sight, with controls that sui
     expect tab.is_visible("Up it goes…")
     phone.expect_playable(tab)
     wait(1s)
-    phone.expect_together(tab, ["#scene", "h2"])
+    phone.expect_together(tab, ["#scene", "h2", ".panel footer button"])
+    expect tab.texts(css(".panel footer button"))[..2] == ["Copy link", "Tinker with it"]
 
     tab.scroll_by(css(".note"), 0.0, 1000.0)
     tab.tap("Tinker with it")
@@ -128,4 +130,32 @@ test "the book's button is clear of the title, and the book never scrolls sidewa
   }
 
   expect tab.count(css("dialog")) == 0
+}
+
+test "the longest card can be read and closed without scrolling, and a link can be copied" {
+  set_time_limit(5m)
+  (width, height) = each((390, 844), (667, 375), (320, 640), (640, 300))
+  phone = Phone { width, height }
+  tab = phone.open(true)
+  helpers.patch_lazily(tab, 7)
+  tab.visit("/?storm=1&gap=7&patch=4cloud-1soot-1blush-5bluebell-5mallard")
+  wait(1s)
+  expect tab.texts(css("dialog :is(h3, p, strong)")) == [
+    "The blue gap",
+    "4 Cloud White + 1 Soot Black + 1 Blush Pink + 5 Bluebell Blue + 5 Mallard Green",
+    "18% · An eyesore",
+  ]
+  expect helpers.is_painted(tab, "dialog .patch", "57, 106, 125")
+  expect helpers.is_painted(tab, "dialog .target", "54, 156, 199")
+  expect not tab.overflows_horizontally(css("html, dialog"))
+  phone.expect_together(tab, ["dialog :is(h2, .target, h3, p, strong, footer button)"])
+  expect tab.bounding_box("Close").height >= 44.0
+  tab.tap("Close")
+
+  wait(1s)
+  tab.tap("Blue, 62%")
+  wait(1s)
+  tab.tap("Copy link")
+  expect (tab.copied() else "").ends_with("/?storm=1&gap=7&patch=1mallard")
+  expect not tab.overflows_horizontally(css("html"))
 }

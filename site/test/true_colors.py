@@ -32,6 +32,7 @@ READ_BACK = """async (screenshot, selector) => {
   })
 }"""
 
+DIALOGS = ["How to play", "Paint book", "A friend's patch"]
 PAPER = "rgb(245, 242, 236)"
 
 
@@ -53,7 +54,7 @@ def faults(tab, heading):
             yield f"With {setting}, {heading!r} loses {len(lost)} of its {len(paints)} colors."
 
         # Someone who needs high contrast gets their own background.
-        if "forced-colors" not in features and heading not in ["How to play", "Paint book"]:
+        if "forced-colors" not in features and heading not in DIALOGS:
             if read_back(tab, "main") != [[PAPER, True]]:
                 yield f"With {setting}, {heading!r} isn't light."
 
@@ -78,5 +79,7 @@ with tempfile.TemporaryDirectory(ignore_cleanup_errors=True) as profile, open_ta
     found += faults(tab, "Paint book")
     tab.click("Cloud White")
     found += faults(tab, "Paint book")
+    tab.visit("/?storm=1&gap=2&patch=5cloud-1apricot")
+    found += faults(tab, "A friend's patch")
 
 assert not found, "\n".join(["", *found])

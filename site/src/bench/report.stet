@@ -10,10 +10,11 @@ import ../rules/pigments { Pigment }
 import ../rules/results { Batch, results_of }
 import ./spectrum { Spectrum }
 
-action copy_link(patch: Recipe) {
+action copy_link() {
   skip if running
 
-  link = address.link_to_patch(game.rainbow, game.shift.at, patch)
+  at = game.shift.at
+  link = address.link_to_patch(game.rainbow, at, game.shift.patches[at])
   await copy_or_show(link, link, "A link to this patch is copied.")
 }
 
@@ -40,7 +41,7 @@ pub view Report() {
       <Spectrum mixed={patch} target={best}/>
     </div>
     <footer>
-      <button on.click={copy_link(patch.recipe)}>"Copy link"</button>
+      <button on.click={copy_link()}>"Copy link"</button>
       <button on.click={game.tinker()}>"Tinker with it"</button>
       <MoveOn/>
     </footer>
