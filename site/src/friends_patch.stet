@@ -30,6 +30,9 @@ task tell_of_bad_link {
 }
 
 pub view FriendsPatch() {
+  // Showing the card, and closing it, never save anything.
+  claim never uses Storage.set
+
   if @card is some(card) {
     <dialog.Dialog class="friend" aria-label="A friend's patch" on.close={address.drop_patch()}>
       <h2 tabindex="-1" autofocus>"A friend's patch"</h2>

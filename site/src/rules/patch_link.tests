@@ -73,12 +73,12 @@ type Count = Int where 0 <= it <= 9
 
 test "a recipe is read just when the ticket's rules allow it" (picks: List<(Count, Choice)>) {
   amounts = picks[..min(picks.size, each(1..=4))].map(((count, i)) => (Int(count), named[i]))
-  is_allowed = not amounts.is_empty()
+  should_be_read = not amounts.is_empty()
     and amounts.all(((count, paint)) => count >= 1 and paint != :lime)
     and Set.of(amounts.map(it => it.1)).size == amounts.size
     and amounts.sum(it => it.0) <= 16
 
   text = amounts.map(((count, paint)) => "{count}{paint.name}").join("-")
   found = read_recipe(text, green_job())
-  expect if is_allowed { found == scoops(amounts) } else { found is none }
+  expect if should_be_read { found == scoops(amounts) } else { found is none }
 }

@@ -3,9 +3,9 @@ import colors { Color }
 import ./bands { Band }
 import ./job { Job }
 import ./judging { Score }
-import ./mixing { Recipe, mix, spectrum }
+import ./mixing { Recipe, mix, order_never_matters, spectrum }
 import ./note { Note, is_fair, note_on }
-import ./patch_link { SentPatch }
+import ./patch_link { SentPatch, a_link_reads_back, read_patch, spell }
 import ./play { Play }
 import ./shift { Shift, can_be_poured, fits }
 
@@ -83,4 +83,23 @@ pub fn card_for(sent: SentPatch, play: Play) -> Card? {
   job = play.shift.jobs[sent.at]
   if not fits(sent.recipe, job) { return none }
   Card { band: job.band, target: job.target, patch: stir(sent.recipe, job) }
+}
+
+// A patch's link gives a friend the color and the score that its own report has.
+pub proof fn a_card_agrees_with_the_report(mine: Shift, friends: Play) {
+  spec patches_up = friends.scores().size
+
+  require identical(friends.shift.jobs, mine.jobs), mine.at < patches_up, mine.is_committed()
+
+  claim results_of(mine) is some(report)
+    and read_patch("{mine.at + 1}", spell(report.patch.recipe), mine.jobs) is some(sent)
+    and card_for(sent, friends) is some(card)
+    and card.patch.color == report.patch.color
+    and card.patch.score == report.patch.score
+    and card.target == report.best.color
+
+  a_link_reads_back(mine.jobs, mine.at, mine.patches[mine.at])
+  if read_patch("{mine.at + 1}", spell(mine.patches[mine.at]), mine.jobs) is some(sent) {
+    order_never_matters(mine.patches[mine.at], sent.recipe)
+  }
 }
