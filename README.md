@@ -55,12 +55,15 @@ These are proved, for the code in site/src/rules:
 - **Every point lost in a storm is charged to exactly one paint,** the one that its note's headline names. The paints' points add up to the total. Each paint's three numbers, their order and the five worst patches are as described above.
 - **The book counts each saved patch once,** up to any that's been dropped as damaged, and never from an out-of-date entry. **It gets nothing of a gap that's being poured for, stirred or painted here,** nor a round's score that includes one.
 - **A round counts as finished just when all of its patches are up and you've moved on from the last.** The next round is the lowest that isn't, and the five that are listed are the highest that are. The count of them is only tested.
+- **A patch has the same color and score on a friend's card as in its own report.** The `gap` and `patch` that are written for it are read back as the same gap and scoops, and the rules give a card for them once the friend's own patch is up there. Putting those two into the address and taking them out, with the storm or round, is only tested.
+- **A link gives no card for a gap that's being poured for, stirred or painted here, or that's still to come.**
+- **A link's paints are accepted just when** each is one of that gap's cans, named once, with at least one scoop, and there are 16 at most. That misspelled text is refused is only tested.
 
-The compiler checks these for the whole page, by the claims at the top of site/src/app.stet:
+The compiler checks these for the whole page, by the claims at the top of site/src/app.stet, and one on the card's view:
 
 - No view or handler can mix paints or read a best recipe, except through the rules above. The only other mixed colors that it can get are the targets, and the five fixed examples in the help.
-- The only patches that a view can get, in play or in the book, are those that were committed here or read from the browser's storage.
-- There's one way to commit, and only that, moving on and the mute button write to the browser's storage.
+- The only patches that a view can get, in play or in the book, are those that were committed here or read from the browser's storage. Any other recipe is only stirred for a gap that has its patch, in tinkering or on a friend's card.
+- There's one way to commit, and only that, moving on and the mute button write to the browser's storage. Showing a friend's card, and closing it, write nothing.
 
 The proofs stop at the values that the rules hand over. None says what a view draws, or that the browser keeps what it's given. They take it that Stet's vars and views work as documented.
 
@@ -75,6 +78,9 @@ These are only tested:
 - That practice never changes a storm, its saved patches or the book's counts. Rounds are saved under a key of their own, and the tests compare the storms' text before and after.
 - That the book is given the storms' logbook and the game as they are now. A script plays 365 storms, and compares every figure and page in the book with its own tally of their notes. It also checks that the book says it's working, and can be closed meanwhile.
 - That reloads, links, other tabs, and failed or damaged saves treat a round as they do a storm.
+- That opening a link, whether it's read, refused or waiting, never changes your patches, scores or paint book. The tests compare all that's saved, before and after.
+- That Copy link has the recipe that was committed, and that the link is shown whole if the browser won't copy it.
+- That the button and the card work by keyboard, that keys do nothing behind the card, and that it fits four phones, from 320 by 640 to 667 by 375.
 - That the page shows what the rules work out, and draws the scoops unmixed. The tests read back its text, its chart and its canvases' pixels.
 - That paints keep their colors in dark mode, in high contrast and in a browser that darkens pages, and that the page stays light.
 - That a commit is saved under the right storm before it's stirred, and that a reload, a second tab or a killed browser then doesn't give a second guess.
@@ -109,12 +115,14 @@ Nothing checks how the sounds sound.
 - Rounds are saved under `practice`, a line to each, so even a missing quote mark loses only its own round. Damage there gets its own message until practice is next saved, which first copies the text to `practice.unread`. A round with a dropped patch is unfinished again. A patch that couldn't be saved goes with the next of its own kind, storm or round.
 - A round's gaps have three, four and five cans, in that order, and any one of them may be the gap that doesn't need the paint. Its four whole bands have fixed colors. Some paints have few recipes, so a target can come round again, or be one that the book shows from a storm.
 - Nothing is saved for the book. It makes each storm up again the first time that it's opened in a visit, which took 7 to 11 seconds for 365 storms, and is instant after that. Rounds are checked in the same way, at about 6 seconds for 1,000 of one paint.
+- A waiting card opens by itself, over your report, as soon as your patch is up. Going to another storm leaves it behind, and Back returns to it. The card for a gap that you've patched doesn't wait for later gaps, since the owner has settled that a gap can be tried out in any patched one. It doesn't bring that job back to the bench.
+- The messages about a waiting or unreadable patch stay until they're dismissed or no longer apply. An unreadable link stays in the address, so that it can be mended. Closing a card keeps the rest of the address, and adds no step for Back.
 - Today's storm goes by your own calendar, and doesn't change under you at midnight.
 - A window that's at most 480 pixels high, and from 544 to 1023 wide, is taken for a phone held sideways. The rainbow and the target then stay beside the cans, and only the middle of the panel scrolls. On the smaller ones, the mute button goes under the paint book's. Below 640 by 300, the cans may need scrolling too.
 - The page is light unless you've asked for high contrast, since a dark surround changes how paints look. It holds still if your device asks for less motion.
 
 ## The code
 
-In site/src, rules/ has the paints, the storms, the judging and the phases of play, with no vars or views. A view gets a stirred batch or a best recipe from rules/results.stet, and the marks of saved patches from rules/ledger.stet, by way of marking.stet. game.stet has the state, damage.stet mentions and keeps a damaged save, scene/ draws the landscape, bench/ has the controls and reports, and book/ has the paint book. The scripts in site/test drive Chromium themselves, for what a page test can't set up.
+In site/src, rules/ has the paints, the storms, the judging and the phases of play, with no vars or views. A view gets a stirred batch, a friend's card or a best recipe from rules/results.stet, and the marks of saved patches from rules/ledger.stet, by way of marking.stet. rules/patch_link.stet spells and reads a link's patch, and friends_patch.stet shows it. game.stet has the state, damage.stet mentions and keeps a damaged save, scene/ draws the landscape, bench/ has the controls and reports, and book/ has the paint book. The scripts in site/test drive Chromium themselves, for what a page test can't set up.
 
 The page uses Stet's look, icons, dialogs, toasts, shortcuts and data table. A recipe is shown as a bar of scoops, and the finished rainbow as a row of swatches, so neither is a table. Nor are a paint's five patches and five rounds, which are swatches and links.
