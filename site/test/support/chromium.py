@@ -32,6 +32,9 @@ def open_tab(profile):
     program = next(name for name in names if name and shutil.which(name))
     flags = ["--headless", "--window-size=1280,1000", "--force-color-profile=srgb"]
 
+    # On a fast machine a script can change the address so often that Chromium would ignore it.
+    flags.append("--disable-ipc-flooding-protection")
+
     # Chromium won't start its sandbox for root.
     if os.geteuid() == 0 or os.environ.get("STET_NO_BROWSER_SANDBOX"):
         flags.append("--no-sandbox")
