@@ -38,34 +38,50 @@ A link with `gap` or `patch` needs both, and a valid storm or round that has tha
 
 ## The rules
 
-These are proved, for the code in site/src/rules:
+These are proved, for the code in site/src/rules. They hold for practice rounds as well as storms, apart from the seven bands and the book's counts.
+
+Mixing and judging:
 
 - **Every target is made from a whole-number recipe using the cans on offer.** That recipe has 8 scoops at most, and the bucket has room to double it. A storm has one gap in each band.
 - **The order of pouring never matters,** and **doubling every scoop gives the same color,** exactly. So does any batch with the same proportions. That covers batches of up to 10,000 scoops, and a bucket holds 16.
 - **A recipe is judged by the color that it makes.** Two recipes that make the same color get the same score, which is 100 just when that's the target's color. A rainbow's score is the mean, rounded down, so it's 100 just when every patch's is.
-- **No stirring until you commit.** Until then, the rules give out no color, spectrum, score or note for the bucket, and no best recipe. Stirring, painting, the report and tinkering all come after a commit, and no earlier job can be brought back while another is waiting.
-- **After a commit the rules always give a report,** which has the patch's own color and score beside a best recipe that scores 100.
-- **The note blames a pigment just when the patch is off color.** Its headline names one that you poured, and whose share was larger than in the best recipe.
-- **A patch is what was in the bucket,** and comes only from the cans on offer. Pouring adds one scoop, and taking a paint back removes one scoop of it and nothing else. Once a patch is up, nothing in the shift changes it.
-- **The first patch in a gap is the one that the logbook keeps.** It takes every new patch that doesn't clash with one that it has, and leaves other storms alone. Going back to a storm restores all of its saved patches, up to any that couldn't have been poured from its cans.
-- **A storm reopens where it was left.** Once a commit is entered in the logbook, that's the patch's report. Once moving on is entered, it's the next gap with an empty bucket, or the whole rainbow. Entering it changes no patch, average or day, and a tab that's behind can't skip a later patch's report.
-- **A guess at a gap that another tab has patched is overruled.** The logbook says so to a tab that's pouring for it, and refuses its commit, even if the recipe is the same.
-- **Salvaging a logbook keeps every storm that has a readable entry,** and makes none up. Splitting the text into entries, and choosing between two with one number, are only tested.
-- **A round has three gaps in different bands.** Each offers its paint among three to five cans, and at least two need it. It's played and entered by the same rules as a storm, so all that's above holds for it, apart from the seven bands. Entering a round changes no other, and salvaging keeps every round whose line can be read. Finding a round's own entry, and splitting the text into lines, are only tested.
-- **Every point lost in a storm is charged to exactly one paint,** the one that its note's headline names. The paints' points add up to the total. Each paint's three numbers, their order and the five worst patches are as described above.
-- **The book counts each saved patch once,** up to any that's been dropped as damaged, and never from an out-of-date entry. **It gets nothing of a gap that's being poured for, stirred or painted here,** nor a round's score that includes one.
-- **A round counts as finished just when all of its patches are up and you've moved on from the last.** The next round is the lowest that isn't, and the five that are listed are the highest that are. The count of them is only tested.
-- **A patch has the same color and score on a friend's card as in its own report.** The `gap` and `patch` that are written for it are read back as the same gap and scoops, and the rules give a card for them once the friend's own patch is up there. Putting those two into the address and taking them out, with the storm or round, is only tested.
-- **A link gives no card for a gap that's being poured for, stirred or painted here, or that's still to come.**
-- **A link's paints are accepted just when** each is one of that gap's cans, named once, with at least one scoop, and there are 16 at most. That misspelled text is refused is only tested.
+- **No stirring until you commit.** Until then, a gap gives you no color, spectrum, score, note or best recipe. You can't go back to an earlier gap's bucket until every gap is patched.
+- **After a commit there's always a report,** which has the patch's own color and score beside a best recipe that scores 100.
+- **The note blames a paint just when the patch is off color.** Its headline names one that you poured, and whose share was larger than in the best recipe.
+- **A patch is what was in the bucket,** and comes only from the cans on offer. Pouring adds one scoop, and taking a paint back removes one scoop of it and nothing else. Tinkering and moving on never change a patch.
+
+Saving:
+
+- **The first patch in a gap is the one that the logbook keeps.** It takes every new patch that doesn't clash with one that it has, and leaves other storms alone. Going back to a storm restores its saved patches, up to the first that couldn't have been poured from its cans.
+- **A storm reopens where it was left.** After a commit, that's the patch's report. After moving on, it's the next gap with an empty bucket, or the whole rainbow. Moving on changes no saved patch, score or date, and a tab that's behind can't skip a later patch's report.
+- **If another tab has patched your gap, its patch stands.** Your guess is overruled and your commit is refused, even if the recipe is the same.
+- **A damaged save keeps each storm or round that's been read from it,** and makes none up. The reading itself is only tested, and a logbook that's cut short, or has lost a quote mark, loses all of its storms.
+
+The book and practice:
+
+- **Every point lost in a storm is charged to exactly one paint,** the one that its note's headline names. The paints' points add up to the total. Each paint's three numbers, the order of the paints and the five worst patches are as "The paint book" describes.
+- **The book counts each saved patch once,** apart from those that were dropped as damaged, and never from an out-of-date save. **It leaves out a gap that this tab is pouring for, stirring or painting,** and any round's score that would include it.
+- **A round has three gaps in different bands.** Each offers its paint among three to five cans, and at least two need it. Saving a round changes no other.
+- **A round counts as finished just when all of its patches are up and you've moved on from the last.** The next round is the lowest that isn't finished, and the five that are listed are the highest that are. The count of them is only tested.
+
+Links:
+
+- **A patch has the same color and score on a friend's card as in its own report,** given that you both have the same targets and cans. The friend gets that card once their own patch for the gap is up.
+- **A link gives no card for a gap that this tab is pouring for, stirring or painting, or that's still to come.**
+- **A link's paints are accepted just when** each is one of that gap's cans, named once, with at least one scoop, and there are 16 scoops at most. The recipe that Copy link writes is read back as the same scoops. Reading any other text, such as a link that's typed by hand or misspelled, is only tested.
 
 The compiler checks these for the whole page, by the claims at the top of site/src/app.stet, and one on the card's view:
 
-- No view or handler can mix paints or read a best recipe, except through the rules above. The only other mixed colors that it can get are the targets, and the five fixed examples in the help.
-- The only patches that a view can get, in play or in the book, are those that were committed here or read from the browser's storage. Any other recipe is only stirred for a gap that has its patch, in tinkering or on a friend's card.
-- There's one way to commit, and only that, moving on and the mute button write to the browser's storage. Showing a friend's card, and closing it, write nothing.
+- The page can't mix paints or read a best recipe, except through the rules above. The only other mixed colors that it can get are the targets, and the five fixed examples in the help.
+- The only patches that it can get, in play or in the book, are those that were committed here or read from the browser's storage. Any other recipe is only stirred for a gap that has its patch, in tinkering or on a friend's card.
+- There's one way to commit. Only that, moving on and the mute button write to the browser's storage. Showing a friend's card, and closing it, write nothing.
 
-The proofs stop at the values that the rules hand over. None says what a view draws, or that the browser keeps what it's given. They take it that Stet's vars and views work as documented.
+What the proofs leave out:
+
+- **A recipe can be tried before you commit it, in any patched gap that has its paints.** Tinkering allows that, and so does a link that you type yourself, even while a later gap is open.
+- **That the page opens the storm or round that was asked for** is only tested, and so is that a friend gets the same targets and cans as you. The same goes for putting a link's parts into the address, and taking them out.
+- **That a save is written and read back correctly** is only tested, along with finding a round's own save. No proof says that the browser keeps what it's given.
+- No proof says what's drawn on the screen. They all take it that Stet's vars and views work as documented.
 
 These are only tested:
 
@@ -83,6 +99,7 @@ These are only tested:
 - That the button and the card work by keyboard, that keys do nothing behind the card, and that it fits four phones, from 320 by 640 to 667 by 375.
 - That the page shows what the rules work out, and draws the scoops unmixed. The tests read back its text, its chart and its canvases' pixels.
 - That paints keep their colors in dark mode, in high contrast and in a browser that darkens pages, and that the page stays light.
+- Which entry is kept, when a damaged save has two with one number.
 - That a commit is saved under the right storm before it's stirred, and that a reload, a second tab or a killed browser then doesn't give a second guess.
 - That moving on is saved, and that a reload, a link, the logbook, Back and a new tab each reopen a storm where it was left.
 - That the page mentions another tab's patch and a damaged logbook, shows nothing of an overruled mix, and keeps a damaged text.
