@@ -1,6 +1,7 @@
 // A patch that's committed is saved, or the player is told that it isn't.
+import random
 import test_tabs { BrowserTab }
-import ./helpers { heading, open_still, plum_round, pour }
+import ./helpers { heading, open_still, plum_round, pour, press_all }
 
 with test_tabs
 
@@ -45,5 +46,43 @@ test "each of a round's commits gets the warning" {
     expect copies_of(tab, warning) == 1
     dismiss(tab)
     tab.press("n")
+  }
+}
+
+// The tab is on Plum Purple's round 1, and Back leads to storm 1 without a reload.
+fn open_both() -> BrowserTab {
+  tab = open_still()
+  for label in ["Paint book", "Plum Purple", "Practice"] { tab.click(label) }
+  tab
+}
+
+fn switch_rainbow(tab: BrowserTab) {
+  if tab.address() == plum_round { tab.back() } else { tab.forward() }
+}
+
+fn saved_texts(tab: BrowserTab) -> List<Text?> {
+  ["logbook", "practice"].map(key => tab.stored(:unsent, key))
+}
+
+test "whatever came before it, a commit is saved or leaves just one warning on show" {
+  set_time_limit(5m)
+  var dice = random.new(each(0..4))
+  tab = open_both()
+  for _ in 0..10 {
+    tab.set_storage_full(dice.below(4) > 0)
+    if dice.below(3) == 0 { tab.click("Mute") }
+    if dice.below(2) == 0 { switch_rainbow(tab) }
+    tab.press("n")
+    if not heading(tab).starts_with("Gap") {
+      switch_rainbow(tab)
+      tab.press("n")
+    }
+
+    expect copies_of(tab, warning) <= 1
+    if dice.below(2) == 0 and copies_of(tab, warning) == 1 { dismiss(tab) }
+    before = saved_texts(tab)
+    press_all(tab, "1s")
+    expect heading(tab).contains("% · ") and copies_of(tab, warning) <= 1
+    expect saved_texts(tab) != before or copies_of(tab, warning) == 1
   }
 }
