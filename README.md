@@ -36,6 +36,10 @@ The link opens its storm or round, with a card headed **A friend's patch**. That
 
 A link with `gap` or `patch` needs both, and a valid storm or round that has that gap. Its paints may come in any order. Each must be one of that gap's cans, named once, with at least one scoop, and there may be 16 scoops in all at most. Otherwise the page says "That link's patch couldn't be read.", and opens what it would have opened without them.
 
+## Keeping your patches and your place
+
+If the browser won't save a commit, it goes ahead with the warning "Your changes couldn't be saved on this device." Every such commit brings that back, and there's never more than one copy. It goes by itself once everything is saved.
+
 ## The rules
 
 These are proved, for the code in site/src/rules. They hold for practice rounds as well as storms, apart from the seven bands and the book's counts.
@@ -101,6 +105,7 @@ These are only tested:
 - That paints keep their colors in dark mode, in high contrast and in a browser that darkens pages, and that the page stays light.
 - Which entry is kept, when a damaged save has two with one number.
 - That a commit is saved under the right storm before it's stirred, and that a reload, a second tab or a killed browser then doesn't give a second guess.
+- That a commit is saved or leaves one warning on show, over drawn runs of commits, dismissals and failed saves.
 - That moving on is saved, and that a reload, a link, the logbook, Back and a new tab each reopen a storm where it was left.
 - That the page mentions another tab's patch and a damaged logbook, shows nothing of an overruled mix, and keeps a damaged text.
 - That a phone held sideways shows the rainbow, the target and every control together, with 44 pixels for a thumb. Four sizes are tried, from 640 by 300 to 956 by 440, and two for a round.
@@ -128,6 +133,7 @@ Nothing checks how the sounds sound.
 - A score loses 5 points for each 0.01 of distance in Oklab, between the two colors as the screen shows them. A rainbow's score is the mean, rounded down.
 - A gap gets one try. Patches are saved in the browser as they're committed, but a half-filled bucket isn't, and nor is tinkering.
 - Tabs on one storm keep up with each other, so moving on in one moves the others on. Only a tab that was pouring for a gap, or whose patch lost a race, is told that it was patched elsewhere. That message stays until it's dismissed, or the player commits, moves on or leaves the storm.
+- The warning of a failed save is the mute button's too. Moving on only brings it up if nothing else is unsaved. On an upright phone it's at the foot of the screen, clear of the rainbow, and other messages join it there.
 - A storm whose entry can't be read starts afresh, and the others stay. If the text isn't JSON with a list of entries, as when a quote mark is missing, the logbook starts empty. The page says so on each visit until the next save, which first copies the text to `logbook.unread` if there's room. Of two entries with one number, the one that fits that storm is kept. A patch that can be read, but couldn't have been poured from its gap's cans, is dropped with those after it, and gets no message.
 - Rounds are saved under `practice`, a line to each, so even a missing quote mark loses only its own round. Damage there gets its own message until practice is next saved, which first copies the text to `practice.unread`. A round with a dropped patch is unfinished again. A patch that couldn't be saved goes with the next of its own kind, storm or round.
 - A round's gaps have three, four and five cans, in that order, and any one of them may be the gap that doesn't need the paint. Its four whole bands have fixed colors. Some paints have few recipes, so a target can come round again, or be one that the book shows from a storm.
@@ -140,6 +146,6 @@ Nothing checks how the sounds sound.
 
 ## The code
 
-In site/src, rules/ has the paints, the storms, the judging and the phases of play, with no vars or views. A view gets a stirred batch, a friend's card or a best recipe from rules/results.stet, and the marks of saved patches from rules/ledger.stet, by way of marking.stet. rules/patch_link.stet spells and reads a link's patch, and friends_patch.stet shows it. game.stet has the state, damage.stet mentions and keeps a damaged save, scene/ draws the landscape, bench/ has the controls and reports, and book/ has the paint book. The scripts in site/test drive Chromium themselves, for what a page test can't set up.
+In site/src, rules/ has the paints, the storms, the judging and the phases of play, with no vars or views. A view gets a stirred batch, a friend's card or a best recipe from rules/results.stet, and the marks of saved patches from rules/ledger.stet, by way of marking.stet. rules/patch_link.stet spells and reads a link's patch, and friends_patch.stet shows it. game.stet has the state, save_warning.stet tells of a failed save, damage.stet mentions and keeps a damaged one, scene/ draws the landscape, bench/ has the controls and reports, and book/ has the paint book. The scripts in site/test drive Chromium themselves, for what a page test can't set up.
 
 The page uses Stet's look, icons, dialogs, toasts, shortcuts and data table. A recipe is shown as a bar of scoops, and the finished rainbow as a row of swatches, so neither is a table. Nor are a paint's five patches and five rounds, which are swatches and links.

@@ -96,6 +96,13 @@ main {
   .panel > footer button { padding-inline: 0.7rem }
 }
 
+/* On an upright phone, a failed save would cover the patch that it's about. So it's at the foot, and
+   the buttons can be scrolled clear of it. */
+@media (orientation: portrait) and (width < 34rem) {
+  .toasts.has-save-warning { --toasts-inset: auto 1rem 1rem auto }
+  main:has(.has-save-warning) .bench { padding-bottom: 6rem }
+}
+
 /* A phone that's held sideways has the sky and the mat beside the panel, and only the panel's middle
    scrolls. The bench's own sheets have this query too. */
 @media (orientation: landscape) and (height <= 30rem) and (34rem <= width < 64rem) {

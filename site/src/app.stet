@@ -22,6 +22,7 @@ import ./rules/results { card_for, results_of, trial_of }
 import ./rules/round { jobs_to_practice }
 import ./rules/shift { Shift }
 import ./rules/storm { jobs_after, name_of }
+import ./save_warning
 import ./scene/scene { Scene }
 import ./sound
 
@@ -78,7 +79,7 @@ view Page() {
     if @reading == :logbook { <LogbookDialog on.close={@reading = none}/> }
     if @reading == :book { <BookDialog on.close={@reading = none}/> }
     if @reading is none { <FriendsPatch/> }
-    <toasts.ToastList/>
+    <toasts.ToastList class.has-save-warning={save_warning.is_showing}/>
   </main>
 }
 

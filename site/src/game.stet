@@ -10,6 +10,7 @@ import ./rules/pigments { Pigment }
 import ./rules/play { Phase, Play }
 import ./rules/practice { Practice }
 import ./rules/rainbow { Rainbow, Series }
+import ./save_warning
 import ./sound
 
 // How long the stirring takes, and then the painting.
@@ -32,7 +33,10 @@ task wait_for_recovery {
 // `:unsent` is the area that outlasts a killed browser. A logbook that an earlier build kept in the
 // usual area stands in until the first save, which carries it over.
 live earlier = storage.slot("logbook", Logbook(), from_text: read_saved)
-live saved = storage.slot("logbook", @earlier.value, from_text: read_saved, area: :unsent)
+
+live saved =
+  storage.slot("logbook", @earlier.value, from_text: read_saved, area: :unsent, shows_notice: false)
+
 pub live logbook = @saved.value
 
 fn read_saved(text: Str) -> Logbook? { salvage(text) }
@@ -43,6 +47,7 @@ live rounds = storage.slot(
   from_text: read_rounds,
   to_text: Practice.text,
   area: :unsent,
+  shows_notice: false,
 )
 
 fn read_rounds(text: Str) -> Practice? { practice.salvage(text) }
@@ -124,11 +129,14 @@ fn save<R: Owned>(change: pure fn(edit Logbook) -> R) -> R {
   }
 }
 
+live has_unsaved = @saved.has_failed or @rounds.has_failed
+
 // The recipe is saved before it's stirred, so a reload can't take it back.
 fn commit_and_save() -> Bool {
   if not @play.commit() { return false }
   (number, work, day) = (@rainbow.number, @shift, address.local_date())
   @was_overruled = not save(it => it.record(number, work, day))
+  if @has_unsaved { save_warning.raise(:patches) } else { save_warning.withdraw(:patches) }
   if @was_overruled { start(@rainbow) }
   not @was_overruled
 }
@@ -170,6 +178,13 @@ pub fn review(index: Int) { @play.review(index) }
 pub fn move_on() {
   if not @play.move_on() { return }
   @was_overruled = false
-  (number, work) = (@rainbow.number, @shift)
+  (number, work, had_unsaved) = (@rainbow.number, @shift, @has_unsaved)
   save(it => it.move_on(number, work))
+
+  // Moving on doesn't bring back a warning that's been dismissed.
+  if not @has_unsaved {
+    save_warning.withdraw(:patches)
+  } else if not had_unsaved {
+    save_warning.raise(:patches)
+  }
 }

@@ -90,7 +90,7 @@ test "a message covers neither the rainbow nor the controls" {
   phone.expect_together(tab, ["#scene", ".panel", "[data-kind=warning]"])
   tab.set_storage_full(true)
   helpers.patch_lazily(tab, 1)
-  phone.expect_together(tab, ["#scene", ".panel", "#notices > *"])
+  phone.expect_together(tab, ["#scene", ".panel", "[data-kind=error]"])
 }
 
 test "every screen of a round fits as a storm's does" {

@@ -2,14 +2,18 @@
 import browser
 import storage
 import ./rules/judging { Verdict }
+import ./save_warning
 
-live setting = storage.slot("muted", false)
+live setting = storage.slot("muted", false, shows_notice: false)
 pub live is_muted = @setting.value
 
 // A browser allows sound only after a click or a key press, so this is made for the first note.
 var audio: AudioContext? = none
 
-pub fn toggle() { @setting.set(not @is_muted) }
+pub fn toggle() {
+  @setting.set(not @is_muted)
+  if @setting.has_failed { save_warning.raise(:muting) } else { save_warning.withdraw(:muting) }
+}
 
 // The pitch rises as the bucket fills. It's the same for every paint, so it gives nothing away.
 pub fn plop(scoops: Int) {
