@@ -1,6 +1,6 @@
 // A patch that's committed is saved, or the player is told that it isn't.
 import random
-import test_tabs { BrowserTab }
+import test_tabs { BrowserTab, css, wait }
 import ./helpers { heading, open_still, plum_round, pour, press_all }
 
 with test_tabs
@@ -85,4 +85,64 @@ test "whatever came before it, a commit is saved or leaves just one warning on s
     expect heading(tab).contains("% · ") and copies_of(tab, warning) <= 1
     expect saved_texts(tab) != before or copies_of(tab, warning) == 1
   }
+}
+
+const overruled = "This gap was patched in another tab, and that patch stands."
+
+// Each storm in the logbook, with its gaps and its score.
+fn listed(tab: BrowserTab) -> List<Text> {
+  tab.click("Logbook")
+  cells = tab.texts(css("td:not(:nth-child(2))"))
+  tab.click("Close")
+  cells
+}
+
+// Presses keys while the storage is full, and then dismisses the warning and makes room.
+fn play_unsaved(tab: BrowserTab, keys: Str) {
+  tab.set_storage_full(true)
+  press_all(tab, keys)
+  dismiss(tab)
+  tab.set_storage_full(false)
+}
+
+test "a tab saves its patches once there's room, and keeps what another tab has saved since" {
+  set_time_limit(2m)
+  tab = open_still()
+  play_unsaved(tab, "2s")
+  other = open_still("/?storm=2")
+  press_all(other, "1s")
+  expect heading(other).starts_with("37%")
+  tab.click("Next gap")
+  commit(tab, "Apricot Orange")
+  expect copies_of(tab, warning) == 0
+  tab.reload()
+  expect heading(tab).starts_with("86%")
+  expect listed(tab) == ["Storm Barnaby", "2 of 7", "76%", "Storm Clementine", "1 of 7", "37%"]
+}
+
+test "so does a tab whose round couldn't be saved" {
+  set_time_limit(2m)
+  tab = open_still(plum_round)
+  play_unsaved(tab, "3s")
+  other = open_still("/?practice=plum&round=2")
+  commit(other, "Plum Purple")
+  report = other.texts(css(".bench"))
+  tab.click("Next gap")
+  commit(tab, "Plum Purple")
+  expect copies_of(tab, warning) == 0
+  for each_tab in [tab, other] { each_tab.reload() }
+  expect tab.is_visible("Your average is 24%.") and other.texts(css(".bench")) == report
+}
+
+test "an unsaved patch gives way to another tab's, and its tab says so and saves again" {
+  set_time_limit(2m)
+  tab = open_still()
+  play_unsaved(tab, "2s")
+  commit(open_still(), "Puddle Blue")
+  wait(100ms)
+  expect heading(tab).starts_with("23%") and copies_of(tab, overruled) == 1
+  tab.click("Next gap")
+  commit(tab, "Apricot Orange")
+  tab.reload()
+  expect listed(tab) == ["Storm Barnaby", "2 of 7", "54%"]
 }
