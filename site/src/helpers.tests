@@ -74,6 +74,17 @@ pub fn patch_two_storms(tab: BrowserTab) {
 
 pub const plum_round = "/?practice=plum&round=1"
 
+// The tab is on Plum Purple's round 1, and can switch to storm 1 and back without a reload.
+pub fn open_storm_and_round() -> BrowserTab {
+  tab = open_still()
+  for label in ["Paint book", "Plum Purple", "Practice"] { tab.click(label) }
+  tab
+}
+
+pub fn switch_rainbow(tab: BrowserTab) {
+  if tab.address() == plum_round { tab.back() } else { tab.forward() }
+}
+
 // Finishes a round with one scoop of this paint in each gap.
 pub fn patch_with(tab: BrowserTab, paint: Str) {
   for _ in 0..3 {

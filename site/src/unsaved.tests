@@ -1,7 +1,9 @@
 // A patch that's committed is saved, or the player is told that it isn't.
 import random
 import test_tabs { BrowserTab, css, wait }
-import ./helpers { heading, open_still, plum_round, pour, press_all }
+import ./helpers {
+  heading, open_still, open_storm_and_round, plum_round, pour, press_all, switch_rainbow,
+}
 
 with test_tabs
 
@@ -49,17 +51,6 @@ test "each of a round's commits gets the warning" {
   }
 }
 
-// The tab is on Plum Purple's round 1, and Back leads to storm 1 without a reload.
-fn open_both() -> BrowserTab {
-  tab = open_still()
-  for label in ["Paint book", "Plum Purple", "Practice"] { tab.click(label) }
-  tab
-}
-
-fn switch_rainbow(tab: BrowserTab) {
-  if tab.address() == plum_round { tab.back() } else { tab.forward() }
-}
-
 fn saved_texts(tab: BrowserTab) -> List<Text?> {
   ["logbook", "practice"].map(key => tab.stored(:unsent, key))
 }
@@ -67,7 +58,7 @@ fn saved_texts(tab: BrowserTab) -> List<Text?> {
 test "whatever came before it, a commit is saved or leaves just one warning on show" {
   set_time_limit(5m)
   var dice = random.new(each(0..4))
-  tab = open_both()
+  tab = open_storm_and_round()
   for _ in 0..10 {
     tab.set_storage_full(dice.below(4) > 0)
     if dice.below(3) == 0 { tab.click("Mute") }
