@@ -40,6 +40,8 @@ A link with `gap` or `patch` needs both, and a valid storm or round that has tha
 
 If the browser won't save a commit, it goes ahead with the warning "Your changes couldn't be saved on this device." Every such commit brings that back, and there's never more than one copy. It goes by itself once everything is saved.
 
+Until a reload, the tab holds its unsaved patches and keeps up with other tabs. Its next commit with room saves them all, storms and rounds alike, beside whatever other tabs have saved. If another has saved a different patch for one of those gaps, that patch stands. The tab drops its own from that gap on, in that rainbow alone, and says so.
+
 ## The rules
 
 These are proved, for the code in site/src/rules. They hold for practice rounds as well as storms, apart from the seven bands and the book's counts.
@@ -95,7 +97,7 @@ These are only tested:
 - That the search for a storm's jobs ends, with colors that look like a rainbow, and none that one can or one scoop of each would nearly match. The tests try a sample. In one run by hand, the search ended for all 999,999 storms.
 - That a number always gives the same storm. The bands, targets, cans and best recipes of 600 are pinned, including each daily storm of 2027.
 - The same two things for rounds, of which 50 are pinned for each paint, and that each paint's first ten differ in their targets.
-- That practice never changes a storm, its saved patches or the book's counts. Rounds are saved under a key of their own, and the tests compare the storms' text before and after.
+- That practice never changes a storm, its saved patches or the book's counts. Rounds are saved under a key of their own, though a round's commit also saves any storm's patch that was waiting. The tests compare the storms' text before and after.
 - That the book is given the storms' logbook and the game as they are now. A script plays 365 storms, and compares every figure and page in the book with its own tally of their notes. It also checks that the book says it's working, and can be closed meanwhile.
 - That reloads, links, other tabs, and failed or damaged saves treat a round as they do a storm.
 - That opening a link, whether it's read, refused or waiting, never changes your patches, scores or paint book. The tests compare all that's saved, before and after.
@@ -106,6 +108,7 @@ These are only tested:
 - Which entry is kept, when a damaged save has two with one number.
 - That a commit is saved under the right storm before it's stirred, and that a reload, a second tab or a killed browser then doesn't give a second guess.
 - That a commit is saved or leaves one warning on show, over drawn runs of commits, dismissals and failed saves.
+- That two tabs keep each other's patches, and save their own, while the storage fills and empties. They're compared with a plain model.
 - That moving on is saved, and that a reload, a link, the logbook, Back and a new tab each reopen a storm where it was left.
 - That the page mentions another tab's patch and a damaged logbook, shows nothing of an overruled mix, and keeps a damaged text.
 - That a phone held sideways shows the rainbow, the target and every control together, with 44 pixels for a thumb. Four sizes are tried, from 640 by 300 to 956 by 440, and two for a round.
@@ -115,7 +118,7 @@ Nothing checks how the sounds sound.
 
 ### Where one try isn't enforced
 
-- **If the browser can't save, a reload does give a second guess.** The page says that the save failed, and the game goes on. The patch is kept until the reload, and is saved with the next one if there's room by then. But if another tab has saved in between, this one can't save again, or hear of that tab's patches, until it's reloaded.
+- **If the browser can't save, a reload does give a second guess.** The page says that the save failed, and the game goes on. Another tab gets a guess too, and the first patch that's saved is the one that stays.
 - So do another browser, a private window, and clearing or editing what's saved. If two tabs commit within a few milliseconds, one patch may be lost.
 - A logbook from a build that didn't use the `:unsent` storage area is carried over once, at the next commit. After that, the two builds don't see each other's patches.
 - Every answer is worked out in the browser, so it's hidden from the screen and not from someone with a debugger.
@@ -132,10 +135,10 @@ Nothing checks how the sounds sound.
 
 - A score loses 5 points for each 0.01 of distance in Oklab, between the two colors as the screen shows them. A rainbow's score is the mean, rounded down.
 - A gap gets one try. Patches are saved in the browser as they're committed, but a half-filled bucket isn't, and nor is tinkering.
-- Tabs on one storm keep up with each other, so moving on in one moves the others on. Only a tab that was pouring for a gap, or whose patch lost a race, is told that it was patched elsewhere. That message stays until it's dismissed, or the player commits, moves on or leaves the storm.
+- Tabs on one storm keep up with each other, so moving on in one moves the others on. Only a tab that was pouring for a gap, or whose patch lost a race or was overtaken while unsaved, is told that it was patched elsewhere. That message stays until it's dismissed, or the player commits, moves on or leaves the storm. If it's about a rainbow that isn't on the bench, it names the rainbow and the gap, and stays until it's dismissed.
 - The warning of a failed save is the mute button's too. Moving on only brings it up if nothing else is unsaved. On an upright phone it's at the foot of the screen, clear of the rainbow, and other messages join it there.
 - A storm whose entry can't be read starts afresh, and the others stay. If the text isn't JSON with a list of entries, as when a quote mark is missing, the logbook starts empty. The page says so on each visit until the next save, which first copies the text to `logbook.unread` if there's room. Of two entries with one number, the one that fits that storm is kept. A patch that can be read, but couldn't have been poured from its gap's cans, is dropped with those after it, and gets no message.
-- Rounds are saved under `practice`, a line to each, so even a missing quote mark loses only its own round. Damage there gets its own message until practice is next saved, which first copies the text to `practice.unread`. A round with a dropped patch is unfinished again. A patch that couldn't be saved goes with the next of its own kind, storm or round.
+- Rounds are saved under `practice`, a line to each, so even a missing quote mark loses only its own round. Damage there gets its own message until practice is next saved, which first copies the text to `practice.unread`. A round with a dropped patch is unfinished again.
 - A round's gaps have three, four and five cans, in that order, and any one of them may be the gap that doesn't need the paint. Its four whole bands have fixed colors. Some paints have few recipes, so a target can come round again, or be one that the book shows from a storm.
 - Nothing is saved for the book. It makes each storm up again the first time that it's opened in a visit, which took 7 to 11 seconds for 365 storms, and is instant after that. Rounds are checked in the same way, at about 6 seconds for 1,000 of one paint.
 - A waiting card opens by itself, over your report, as soon as your patch is up. Going to another storm leaves it behind, and Back returns to it. The card for a gap that you've patched doesn't wait for later gaps, since the owner has settled that a gap can be tried out in any patched one. It doesn't bring that job back to the bench.
@@ -146,6 +149,6 @@ Nothing checks how the sounds sound.
 
 ## The code
 
-In site/src, rules/ has the paints, the storms, the judging and the phases of play, with no vars or views. A view gets a stirred batch, a friend's card or a best recipe from rules/results.stet, and the marks of saved patches from rules/ledger.stet, by way of marking.stet. rules/patch_link.stet spells and reads a link's patch, and friends_patch.stet shows it. game.stet has the state, save_warning.stet tells of a failed save, damage.stet mentions and keeps a damaged one, scene/ draws the landscape, bench/ has the controls and reports, and book/ has the paint book. The scripts in site/test drive Chromium themselves, for what a page test can't set up.
+In site/src, rules/ has the paints, the storms, the judging and the phases of play, with no vars or views. A view gets a stirred batch, a friend's card or a best recipe from rules/results.stet, and the marks of saved patches from rules/ledger.stet, by way of marking.stet. rules/patch_link.stet spells and reads a link's patch, and friends_patch.stet shows it. game.stet has the state, with the work that rules/unsaved.stet holds until saves.stet has stored it. save_warning.stet tells of a failed save, damage.stet mentions and keeps a damaged one, scene/ draws the landscape, bench/ has the controls and reports, and book/ has the paint book. The scripts in site/test drive Chromium themselves, for what a page test can't set up.
 
 The page uses Stet's look, icons, dialogs, toasts, shortcuts and data table. A recipe is shown as a bar of scoops, and the finished rainbow as a row of swatches, so neither is a table. Nor are a paint's five patches and five rounds, which are swatches and links.

@@ -21,8 +21,10 @@ import ./rules/rainbow { Rainbow }
 import ./rules/results { card_for, results_of, trial_of }
 import ./rules/round { jobs_to_practice }
 import ./rules/shift { Shift }
-import ./rules/storm { jobs_after, name_of }
+import ./rules/storm { jobs_after }
+import ./rules/unsaved { Unsaved }
 import ./save_warning
+import ./saves
 import ./scene/scene { Scene }
 import ./sound
 
@@ -42,17 +44,20 @@ claim never uses Job.best except [jobs_after, jobs_to_practice, results_of, mark
 // Nothing gets round those by committing a copy of the shift, or making up one that has a patch.
 claim never uses Shift.commit except [game.commit_and_save]
 claim never uses Shift.new except [Logbook.resume, salvage, practice.salvage, marking.sheets_of]
-claim never uses salvage except [game.read_saved]
-claim never uses practice.salvage except [game.read_rounds]
+claim never uses salvage except [saves.read_saved]
+claim never uses practice.salvage except [saves.read_rounds]
 
 claim never uses Logbook.resume except [
   game.as_saved,
+  Logbook.first_clash,
   Logbook.is_ahead_of,
   Logbook.news_for,
   Logbook.record,
 ]
 
-claim never uses Logbook.record except [game.commit_and_save]
+claim never uses Logbook.record except [Unsaved.commit, Unsaved.added_to]
+claim never uses Unsaved.commit except [game.commit_and_save]
+claim never uses Unsaved.move_on except [game.move_on]
 
 // Nothing else is written to the browser, so a saved patch can't be wiped to get another guess.
 claim never uses Storage.set except [game.commit_and_save, game.move_on, sound.toggle]
@@ -85,8 +90,8 @@ view Page() {
 
 fn subtitle(rainbow: Rainbow) -> Text {
   match rainbow.series {
-    :storms => "After {name_of(rainbow.number)}, No. {rainbow.number}"
-    :practice(paint) => "Practicing {paint.label}, round {rainbow.number}"
+    :storms => "After {rainbow.title()}"
+    :practice(_) => "Practicing {rainbow.title()}"
   }
 }
 

@@ -1,7 +1,6 @@
 // A damaged save is mentioned, and its text is kept. A slot would keep one that it couldn't read at
 // all, but ours salvage what they can, so that's done here.
 import json
-import storage
 import widgets/toasts
 import ./rules/logbook { Logbook }
 import ./rules/practice
@@ -13,9 +12,6 @@ pub table Save | warning: Str {
 }
 
 var mentioned = Map<Save, Text>()
-
-live logbook_elsewhere = storage.watch("logbook", on.outside_change: mention())
-live practice_elsewhere = storage.watch("practice", on.outside_change: mention())
 
 fn is_damaged(save: Save, text: Str) -> Bool {
   match save {

@@ -1,20 +1,21 @@
 // The state of the game.
-import storage
 import widgets/toasts
 import ./address
-import ./damage
 import ./motion
 import ./rules/judging { verdict }
-import ./rules/logbook { Logbook, salvage }
+import ./rules/logbook { Logbook }
 import ./rules/pigments { Pigment }
 import ./rules/play { Phase, Play }
-import ./rules/practice { Practice }
 import ./rules/rainbow { Rainbow, Series }
+import ./rules/unsaved { Clash, Unsaved }
 import ./save_warning
+import ./saves
 import ./sound
 
 // How long the stirring takes, and then the painting.
 const step_time = 1.4s
+
+const overruled_message = "This gap was patched in another tab, and that patch stands."
 
 // What a killed browser had lost comes back a moment after the page opens. It looks like another
 // tab's save, except that there's no storage event.
@@ -30,34 +31,10 @@ task wait_for_recovery {
   @may_be_recovering = false
 }
 
-// `:unsent` is the area that outlasts a killed browser. A logbook that an earlier build kept in the
-// usual area stands in until the first save, which carries it over.
-live earlier = storage.slot("logbook", Logbook(), from_text: read_saved)
+var unsaved = Unsaved()
+pub live logbook = logbook_of(:storms)
 
-live saved =
-  storage.slot("logbook", @earlier.value, from_text: read_saved, area: :unsent, shows_notice: false)
-
-pub live logbook = @saved.value
-
-fn read_saved(text: Str) -> Logbook? { salvage(text) }
-
-live rounds = storage.slot(
-  "practice",
-  Practice(),
-  from_text: read_rounds,
-  to_text: Practice.text,
-  area: :unsent,
-  shows_notice: false,
-)
-
-fn read_rounds(text: Str) -> Practice? { practice.salvage(text) }
-
-pub fn logbook_of(series: Series) -> Logbook {
-  match series {
-    :storms => @logbook
-    :practice(paint) => @rounds.value.logbook(paint)
-  }
-}
+pub fn logbook_of(series: Series) -> Logbook { @unsaved.added_to(series, saves.logbook_of(series)) }
 
 pub var rainbow = address.rainbow
 pub var play = as_saved(@rainbow)
@@ -72,16 +49,25 @@ pub live scores = @play.scores()
 
 // The address may change, or another tab may put up a patch or move on from one.
 task keep_up {
-  restart on address.rainbow, @logbook, @rounds.value
+  restart on address.rainbow, saves.storms, saves.rounds
 
   catch_up()
 }
 
-// A tab that was asleep may have missed another's save.
 pub fn read_again() {
-  @saved.read_again()
-  @rounds.read_again()
-  damage.mention()
+  saves.read_again()
+  for series in @unsaved.series() {
+    for clash in @unsaved.settle(series, saves.logbook_of(series)) { tell_of(clash) }
+  }
+
+  if @unsaved.is_empty() { save_warning.withdraw(:patches) }
+}
+
+// A rainbow that's staying on the bench gets its message from `catch_up`.
+fn tell_of(clash: Clash) {
+  if clash.rainbow == @rainbow == address.rainbow { return }
+  message = "{clash.rainbow.title()}, gap {clash.gap + 1}: {overruled_message}"
+  toasts.show(message, kind: :warning, duration: 0s)
 }
 
 pub fn catch_up() {
@@ -100,8 +86,7 @@ pub fn catch_up() {
 task tell_of_other_tab {
   run while @was_overruled
 
-  message = "This gap was patched in another tab, and that patch stands."
-  _ = await toasts.show_with_button(message, "OK", kind: :warning, duration: 0s)
+  _ = await toasts.show_with_button(overruled_message, "OK", kind: :warning, duration: 0s)
   @was_overruled = false
 }
 
@@ -115,28 +100,22 @@ fn as_saved(wanted: Rainbow) -> Play {
   logbook_of(wanted.series).resume(wanted.number, wanted.jobs())
 }
 
-// Changes the logbook of the rainbow that's being patched, and saves no other.
-fn save<R: Owned>(change: pure fn(edit Logbook) -> R) -> R {
-  match @rainbow.series {
-    :storms => {
-      damage.set_aside(:logbook)
-      @saved.change(change)
-    }
-    :practice(paint) => {
-      damage.set_aside(:practice)
-      @rounds.change(it => it.enter(paint, change))
-    }
+// Work stays unsaved until it's been read back from the browser.
+fn save() {
+  for series in @unsaved.series() {
+    saves.write(series, logbook_of(series))
+    read_again()
   }
 }
-
-live has_unsaved = @saved.has_failed or @rounds.has_failed
 
 // The recipe is saved before it's stirred, so a reload can't take it back.
 fn commit_and_save() -> Bool {
   if not @play.commit() { return false }
-  (number, work, day) = (@rainbow.number, @shift, address.local_date())
-  @was_overruled = not save(it => it.record(number, work, day))
-  if @has_unsaved { save_warning.raise(:patches) } else { save_warning.withdraw(:patches) }
+  read_again()
+  saved = saves.logbook_of(@rainbow.series)
+  @was_overruled = not @unsaved.commit(@rainbow, saved, @shift, address.local_date())
+  save()
+  if not @unsaved.is_empty() { save_warning.raise(:patches) }
   if @was_overruled { start(@rainbow) }
   not @was_overruled
 }
@@ -178,13 +157,11 @@ pub fn review(index: Int) { @play.review(index) }
 pub fn move_on() {
   if not @play.move_on() { return }
   @was_overruled = false
-  (number, work, had_unsaved) = (@rainbow.number, @shift, @has_unsaved)
-  save(it => it.move_on(number, work))
+  read_again()
+  was_all_saved = @unsaved.is_empty()
+  @unsaved.move_on(@rainbow, saves.logbook_of(@rainbow.series), @shift)
+  save()
 
   // Moving on doesn't bring back a warning that's been dismissed.
-  if not @has_unsaved {
-    save_warning.withdraw(:patches)
-  } else if not had_unsaved {
-    save_warning.raise(:patches)
-  }
+  if was_all_saved and not @unsaved.is_empty() { save_warning.raise(:patches) }
 }

@@ -134,3 +134,11 @@ test "a logbook that's been damaged is passed over" {
     expect tab.is_visible("Gap 1 of 7")
   }
 }
+
+test "what a later build has added to the logbook is set aside when it's saved over" {
+  tab = open_still()
+  later = saved_lime.replace("66,", `66,"wind":9,`)
+  tab.store(:unsent, "logbook", later)
+  for key in ["3", "s"] { tab.press(key) }
+  expect tab.is_visible("Your average is 76%.") and tab.stored(:unsent, "logbook.replaced") == later
+}

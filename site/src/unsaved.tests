@@ -137,3 +137,59 @@ test "an unsaved patch gives way to another tab's, and its tab says so and saves
   tab.reload()
   expect listed(tab) == ["Storm Barnaby", "2 of 7", "54%"]
 }
+
+test "a tab with unsaved patches hears of other storms, and a round's commit saves its own too" {
+  set_time_limit(2m)
+  tab = open_storm_and_round()
+  switch_rainbow(tab)
+  play_unsaved(tab, "2s")
+  press_all(open_still("/?storm=2"), "1s")
+  wait(100ms)
+  both: List<Text> = ["Storm Barnaby", "1 of 7", "66%", "Storm Clementine", "1 of 7", "37%"]
+  expect listed(tab) == both
+  switch_rainbow(tab)
+  commit(tab, "Plum Purple")
+  tab.reload()
+  expect heading(tab).starts_with("48%") and listed(tab) == both
+}
+
+test "a patch that's dropped from a rainbow that isn't on the bench is named, and costs no other" {
+  set_time_limit(2m)
+  tab = open_storm_and_round()
+  switch_rainbow(tab)
+  play_unsaved(tab, "2sn3sn1s")
+  switch_rainbow(tab)
+  play_unsaved(tab, "3sn")
+  other = open_still(browser: "awake")
+  press_all(other, "2sn1s")
+  tab.store(:unsent, "logbook", other.stored(:unsent, "logbook"), is_heard: each(true, false))
+  commit(tab, "Plum Purple")
+  expect copies_of(tab, "Storm Barnaby, No. 1, gap 2: {overruled}") == 1
+  expect copies_of(tab, overruled) == 1 and copies_of(tab, warning) == 0
+  tab.reload()
+  expect tab.is_visible("Your average is 24%.")
+    and listed(tab) == ["Storm Barnaby", "2 of 7", "33%"]
+}
+
+test "a tab that slept through a rival to its unsaved patch is told at its next commit" {
+  set_time_limit(2m)
+  tab = open_still()
+  play_unsaved(tab, "1sn3sn1")
+  tab.store(:unsent, "logbook", helpers.saved_lime, is_heard: false)
+  tab.press("s")
+  expect heading(tab) == "Gap 2 of 7" and copies_of(tab, overruled) == 1
+  expect tab.stored(:unsent, "logbook") == helpers.saved_lime
+}
+
+test "if another tab saves the same patch, the unsaved ones after it are kept, with no message" {
+  set_time_limit(2m)
+  tab = open_still()
+  play_unsaved(tab, "1112sn3sn1")
+  press_all(open_still(), "1112s")
+  wait(100ms)
+  expect heading(tab) == "Gap 3 of 7" and tab.is_visible("1 of 16 scoops")
+  expect copies_of(tab, overruled) == 0
+  tab.press("s")
+  tab.reload()
+  expect listed(tab) == ["Storm Barnaby", "3 of 7", "62%"]
+}

@@ -80,6 +80,16 @@ fn Logbook.is_ahead_of(self, storm: StormNumber, shift: Shift) -> Bool {
   saved.size > shift.patches.size or saved != shift.patches[..saved.size]
 }
 
+// The first gap that has one patch here, and a different one in the shift.
+pub fn Logbook.first_clash(self, storm: StormNumber, shift: Shift) -> Int? {
+  saved = @resume(storm, shift.jobs).shift.patches
+  for gap in 0..min(saved.size, shift.patches.size) {
+    if saved[gap] != shift.patches[gap] { return gap }
+  }
+
+  none
+}
+
 // Enters a commit. The first patch to go up in a gap is the one that stays.
 pub fn Logbook.record(
   edit self,
