@@ -137,6 +137,7 @@ Nothing checks how the sounds sound.
 - A gap gets one try. Patches are saved in the browser as they're committed, but a half-filled bucket isn't, and nor is tinkering.
 - Tabs on one storm keep up with each other, so moving on in one moves the others on. Only a tab that was pouring for a gap, or whose patch lost a race or was overtaken while unsaved, is told that it was patched elsewhere. That message stays until it's dismissed, or the player commits, moves on or leaves the storm. If it's about a rainbow that isn't on the bench, it names the rainbow and the gap, and stays until it's dismissed.
 - The warning of a failed save is the mute button's too. Moving on only brings it up if nothing else is unsaved. On an upright phone it's at the foot of the screen, clear of the rainbow, and other messages join it there.
+- Two tabs' patches are the same if they have the same scoops, in any order. An unsaved patch that another tab has saved in that way costs nothing, and gets no message.
 - A storm whose entry can't be read starts afresh, and the others stay. If the text isn't JSON with a list of entries, as when a quote mark is missing, the logbook starts empty. The page says so on each visit until the next save, which first copies the text to `logbook.unread` if there's room. Of two entries with one number, the one that fits that storm is kept. A patch that can be read, but couldn't have been poured from its gap's cans, is dropped with those after it, and gets no message.
 - Rounds are saved under `practice`, a line to each, so even a missing quote mark loses only its own round. Damage there gets its own message until practice is next saved, which first copies the text to `practice.unread`. A round with a dropped patch is unfinished again.
 - A round's gaps have three, four and five cans, in that order, and any one of them may be the gap that doesn't need the paint. Its four whole bands have fixed colors. Some paints have few recipes, so a target can come round again, or be one that the book shows from a storm.

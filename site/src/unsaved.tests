@@ -181,11 +181,11 @@ test "a tab that slept through a rival to its unsaved patch is told at its next 
   expect tab.stored(:unsent, "logbook") == helpers.saved_lime
 }
 
-test "if another tab saves the same patch, the unsaved ones after it are kept, with no message" {
+test "if another tab saves the same scoops in any order, the patches after them are kept" {
   set_time_limit(2m)
   tab = open_still()
   play_unsaved(tab, "1112sn3sn1")
-  press_all(open_still(), "1112s")
+  press_all(open_still(), each("1112s", "2111s"))
   wait(100ms)
   expect heading(tab) == "Gap 3 of 7" and tab.is_visible("1 of 16 scoops")
   expect copies_of(tab, overruled) == 0

@@ -70,24 +70,51 @@ pub fn Entry.resume(self, jobs: [Job]) -> Play {
   Play(Shift(jobs, @patches, is_on_report), is_on_report)
 }
 
+// The order of pouring never matters, so two patches with the same scoops are the same patch.
+pub spec fn has_patch(patches: [Recipe], gap: Int, patch: Recipe) -> Bool {
+  patches.get(gap) is some(own) and is_permutation(patch, own)
+}
+
+fn has_same_scoops(patch: Recipe, other: Recipe) -> Bool {
+  claim result == is_permutation(patch, other)
+
+  patch.sorted_by(scoop => Int(scoop)) == other.sorted_by(scoop => Int(scoop))
+}
+
+// The first gap that both have patched, and not alike.
+fn first_difference(patches: [Recipe], others: [Recipe]) -> Int? {
+  spec shared = min(patches.size, others.size)
+  claim every gap in 0..(result else shared) { has_patch(others, gap, patches[gap]) }
+  claim if result is some(gap) {
+    0 <= gap < shared and not has_patch(others, gap, patches[gap])
+  }
+
+  for gap in 0..min(patches.size, others.size) {
+    if not has_same_scoops(patches[gap], others[gap]) { return gap }
+  }
+
+  none
+}
+
+fn begins_with(patches: [Recipe], first: [Recipe]) -> Bool {
+  claim result == every gap, patch in first { has_patch(patches, gap, patch) }
+
+  first.size <= patches.size and first_difference(first, patches) is none
+}
+
 // Whether there's a patch here that the shift lacks, as when it's being played in another tab too.
 fn Logbook.is_ahead_of(self, storm: StormNumber, shift: Shift) -> Bool {
   claim result == any gap, patch in saved_patches(self, storm) {
-    is_patched(saved_patches(self, storm), shift.jobs, gap) and shift.patches.get(gap) != patch
+    is_patched(saved_patches(self, storm), shift.jobs, gap)
+      and not has_patch(shift.patches, gap, patch)
   }
 
-  saved = @resume(storm, shift.jobs).shift.patches
-  saved.size > shift.patches.size or saved != shift.patches[..saved.size]
+  not begins_with(shift.patches, @resume(storm, shift.jobs).shift.patches)
 }
 
 // The first gap that has one patch here, and a different one in the shift.
 pub fn Logbook.first_clash(self, storm: StormNumber, shift: Shift) -> Int? {
-  saved = @resume(storm, shift.jobs).shift.patches
-  for gap in 0..min(saved.size, shift.patches.size) {
-    if saved[gap] != shift.patches[gap] { return gap }
-  }
-
-  none
+  first_difference(@resume(storm, shift.jobs).shift.patches, shift.patches)
 }
 
 // Enters a commit. The first patch to go up in a gap is the one that stays.
@@ -114,9 +141,13 @@ pub fn Logbook.record(
     identical(self, old self)
   } else {
     @entries.get(storm) is some(entry)
-      and entry.patches == shift.patches
+      and entry.patches.size == shift.patches.size
       and entry.average == judging.average(shift.scores())
       and entry.day == day
+      and every gap, patch in entry.patches {
+        has_patch(shift.patches, gap, patch)
+          and (is_patched(was, shift.jobs, gap) or patch == shift.patches[gap])
+      }
   }
 
   // Whoever leaves now comes back to this patch's report.
@@ -130,15 +161,18 @@ pub fn Logbook.record(
   }
 
   saved = @resume(storm, shift.jobs).shift.patches
-  if saved.size >= shift.patches.size or saved != shift.patches[..saved.size] { return false }
+  if saved.size >= shift.patches.size or not begins_with(shift.patches, saved) { return false }
   average = judging.average(shift.scores()) else return false
-  @entries[storm] = Entry { patches: shift.patches, average, day, is_on_report: true }
+  patches = saved + shift.patches[saved.size..]
+  @entries[storm] = Entry { patches, average, day, is_on_report: true }
   true
 }
 
 // Enters that the player has moved on from the shift's latest patch.
 pub fn Logbook.move_on(edit self, storm: StormNumber, shift: Shift) {
-  spec is_latest = saved_patches(old self, storm) == shift.patches
+  spec saved = saved_patches(old self, storm)
+  spec is_latest = saved.size == shift.patches.size
+    and every gap, patch in saved { has_patch(shift.patches, gap, patch) }
 
   // Nobody comes back to a bucket that they've moved on from, to try out the next gap's paints.
   claim if is_latest { @resume(storm, shift.jobs).phase is :pouring | :finished }
@@ -156,7 +190,9 @@ pub fn Logbook.move_on(edit self, storm: StormNumber, shift: Shift) {
   }
 
   if edit @entries.get(storm) is some(entry) {
-    if entry.patches == shift.patches { entry.is_on_report = false }
+    if entry.patches.size == shift.patches.size and begins_with(shift.patches, entry.patches) {
+      entry.is_on_report = false
+    }
   }
 }
 
@@ -167,8 +203,8 @@ pub type News = nothing | gone_on | overruled
 pub fn Logbook.news_for(self, storm: StormNumber, play: Play) -> News {
   spec patches = saved_patches(self, storm)
   spec gap = play.shift.at
-  spec is_beaten =
-    is_patched(patches, play.shift.jobs, gap) and play.shift.patches.get(gap) != patches[gap]
+  spec is_beaten = is_patched(patches, play.shift.jobs, gap)
+    and not has_patch(play.shift.patches, gap, patches[gap])
 
   // A guess is never dropped without a word, whether it's in the bucket or has just been committed.
   claim if is_beaten { result == :overruled }
@@ -183,11 +219,11 @@ pub fn Logbook.news_for(self, storm: StormNumber, play: Play) -> News {
 
   saved = @resume(storm, play.shift.jobs)
   if @is_ahead_of(storm, play.shift) {
-    is_kept = play.shift.is_committed() and saved.shift.patches.starts_with(play.shift.patches)
+    is_kept = play.shift.is_committed() and begins_with(saved.shift.patches, play.shift.patches)
     return if is_kept { :gone_on } else { :overruled }
   }
 
-  has_moved_on = saved.shift.patches == play.shift.patches and saved.phase != :reviewing
+  has_moved_on = saved.shift.patches.size == play.shift.patches.size and saved.phase != :reviewing
   if has_moved_on and play.is_patch_up() and not play.is_over { :gone_on } else { :nothing }
 }
 

@@ -48,8 +48,10 @@ pub fn Unsaved.commit(
 }
 
 pub fn Unsaved.move_on(edit self, rainbow: Rainbow, take saved: Logbook, shift: Shift) {
-  entry = @added_to(rainbow.series, saved).entries.get(rainbow.number) else return
-  if entry.is_on_report and entry.patches == shift.patches {
+  var logbook = @added_to(rainbow.series, saved)
+  entry = copy logbook.entries.get(rainbow.number) else return
+  logbook.move_on(rainbow.number, shift)
+  if logbook.entries.get(rainbow.number) != entry {
     @drafts[rainbow] = Draft { shift, day: entry.day, is_on_report: false }
   }
 }
