@@ -61,6 +61,8 @@ Saving:
 - **The first patch in a gap is the one that the logbook keeps.** It takes every new patch that doesn't clash with one that it has, and leaves other storms alone. Going back to a storm restores its saved patches, up to the first that couldn't have been poured from its cans.
 - **A storm reopens where it was left.** After a commit, that's the patch's report. After moving on, it's the next gap with an empty bucket, or the whole rainbow. Moving on changes no saved patch, score or date, and a tab that's behind can't skip a later patch's report.
 - **If another tab has patched your gap, its patch stands.** Your guess is overruled and your commit is refused, even if the recipe is the same.
+- **Adding a tab's unsaved patches to a logbook keeps every patch that's in it,** and leaves other rainbows alone. A rainbow's unsaved patches all go in, unless one of their gaps has a different patch saved, and then none does.
+- **Checking a tab's unsaved patches against a logbook forgets none,** unless it's in that logbook or its rainbow is reported as patched elsewhere. That's reported only for a gap that has a different patch saved. Showing the message, and the warning of a failed save, is only tested.
 - **A damaged save keeps each storm or round that's been read from it,** and makes none up. The reading itself is only tested, and a logbook that's cut short, or has lost a quote mark, loses all of its storms.
 
 The book and practice:
