@@ -49,3 +49,59 @@ test "See the rainbow shows the whole arch" {
   wait(1s)
   expect heading(tab) == "The rainbow is whole: 61%" and is_in_sight(tab, "#scene", 553)
 }
+
+test "every patch of a storm or a round goes up in sight, and the page can then be scrolled" {
+  set_time_limit(5m)
+  (width, height, is_still, address, gaps) = each(
+    (320, 553, false, "/?storm=1", 7),
+    (375, 553, true, "/?storm=1", 7),
+    (320, 553, true, plum_round, 3),
+    (390, 664, true, plum_round, 3),
+    (540, 600, false, plum_round, 3),
+  )
+  tab = open_phone(width, height, is_still, address)
+  for gap in 1..=gaps {
+    tab.press("1")
+    scroll_down(tab)
+    if gap % 2 == 0 { tab.press("s") } else { tab.tap("Commit and stir") }
+    for _ in 0..2 {
+      wait(1.5s)
+      expect is_in_sight(tab, "#scene", height)
+    }
+
+    expect heading(tab).contains("% · ") and is_in_sight(tab, "h2", height)
+    scroll_down(tab)
+    expect not is_in_sight(tab, "#scene", height)
+    tab.tap(css(".panel .primary"))
+    wait(1s)
+  }
+
+  expect heading(tab).starts_with("The rainbow is whole") and is_in_sight(tab, "#scene", height)
+}
+
+test "the warning of a failed save covers neither the arch, the score nor the way on" {
+  set_time_limit(2m)
+  tab = open_phone(320, 553, true)
+  tab.set_storage_full(true)
+  for label in ["Pour Lime Green", "Commit and stir"] { tab.tap(label) }
+  wait(1s)
+  warning = tab.bounding_box(css(".toast"))
+  for part in ["#scene", "h2"] {
+    expect is_in_sight(tab, part, 553) and not tab.bounding_box(css(part)).overlaps(warning)
+  }
+
+  scroll_down(tab)
+  expect not tab.bounding_box("Next gap").overlaps(warning)
+}
+
+test "a commit doesn't scroll a window that isn't a phone's" {
+  set_time_limit(2m)
+  (width, height) = each((1280, 500), (700, 720))
+  tab = open_phone(width, height, false)
+  tab.press("1")
+  scroll_down(tab)
+  sky = tab.bounding_box(css("#scene"))
+  tab.tap("Commit and stir")
+  wait(1.5s)
+  expect sky.y < 0.0 and tab.bounding_box(css("#scene")) == sky
+}
