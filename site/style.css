@@ -99,7 +99,7 @@ main {
 /* On an upright phone, a failed save would cover the patch that it's about. So it's at the foot, and
    the buttons can be scrolled clear of it. */
 @media (orientation: portrait) and (width < 34rem) {
-  .toasts.has-save-warning { --toasts-inset: auto 1rem 1rem auto }
+  .toasts.has-save-warning { --toasts-inset: auto 1rem 0.5rem auto; font-size: 0.8rem }
   main:has(.has-save-warning) .bench { padding-bottom: 6rem }
 }
 

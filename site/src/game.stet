@@ -141,6 +141,7 @@ pub action commit() {
   skip if running
 
   if not commit_and_save() { return }
+  motion.bring_rainbow_into_sight()
   while @is_revealing {
     @step_began = Clock.now()
     if not motion.is_reduced() { await sleep(step_time) }
@@ -156,6 +157,7 @@ pub fn review(index: Int) { @play.review(index) }
 
 pub fn move_on() {
   if not @play.move_on() { return }
+  if @phase == :finished { motion.bring_rainbow_into_sight() }
   @was_overruled = false
   read_again()
   was_all_saved = @unsaved.is_empty()

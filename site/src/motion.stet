@@ -1,6 +1,19 @@
-// Keeps time for the canvases, and holds them still for someone who has asked for less motion.
+// Keeps time for the canvases and scrolls the page, and holds both still for someone who has asked
+// for less motion.
+import browser
 
 pub fn is_reduced() -> Bool { Window.matches_media("(prefers-reduced-motion: reduce)") }
+
+// An upright phone has to be scrolled down for the bench's buttons. style.css has this query too.
+pub action bring_rainbow_into_sight() {
+  restart if running
+
+  if not Window.matches_media("(orientation: portrait) and (width < 34rem)") { return }
+
+  // A new panel takes the focus, which may scroll the page too.
+  await next_draw()
+  window.scroll_to(top: 0, behavior: if is_reduced() { :instant } else { :smooth })
+}
 
 pub type Ticker {
   // How long things have been moving for.
