@@ -40,3 +40,77 @@ test "a scoop that isn't committed keeps no storm, and a link keeps even a finis
   tab.reload()
   expect storm_in(tab) == storm
 }
+
+test "wherever a day's storm is left, a reload on a later day gives the same bench" {
+  set_time_limit(5m)
+  tab = open_still("/")
+  for keys in ["1s"] + List.filled(6, ["n", "1s"]).flat_map(gap => gap) {
+    press_all(tab, keys)
+    left = tab.texts(css(".bench"))
+    sleep_a_day(tab)
+    tab.reload()
+    expect storm_in(tab) == "20827" and tab.texts(css(".bench")) == left
+  }
+}
+
+// What a tab has done since it opened the plain address, and the storm that it reloads the next
+// day.
+table Detour            | storm: Str {
+  commits_by_logbook    | "20827"
+  finishes_a_round      | "20827"
+  visits_the_new_storm  | "20827"
+  commits_in_a_round    | "20828"
+  follows_another_tab   | "20828"
+  finishes_by_logbook   | "20828"
+  finishes_in_other_tab | "20828"
+  finishes_unsaved      | "20828"
+}
+
+test "only a tab's own commit keeps its storm, and only that storm's rainbow lets it go" {
+  set_time_limit(5m)
+  detour = each(Detour.all)
+  tab = open_still("/")
+  if detour is not :commits_by_logbook | :commits_in_a_round | :follows_another_tab {
+    press_all(tab, "1sn")
+  }
+
+  match detour {
+    :commits_by_logbook | :finishes_by_logbook | :visits_the_new_storm => {
+      if detour == :visits_the_new_storm { sleep_a_day(tab) }
+      for label in ["Logbook", "Today's storm"] { tab.click(label) }
+      expect storm_in(tab) == if detour == :visits_the_new_storm { "20828" } else { "20827" }
+      press_all(tab, "1sn".repeat(if detour == :finishes_by_logbook { 6 } else { 1 }))
+      tab.back()
+    }
+    :finishes_a_round | :commits_in_a_round => {
+      for label in ["Paint book", "Plum Purple", "Practice"] { tab.click(label) }
+      press_all(tab, "1sn".repeat(if detour == :finishes_a_round { 3 } else { 1 }))
+      tab.back()
+    }
+    :follows_another_tab | :finishes_in_other_tab => {
+      other = open_still("/")
+      press_all(other, "1sn".repeat(6))
+      other.close()
+    }
+    :finishes_unsaved => {
+      tab.set_storage_full(true)
+      press_all(tab, "1sn".repeat(6))
+    }
+  }
+
+  if detour != :visits_the_new_storm { sleep_a_day(tab) }
+  tab.reload()
+  expect tab.address() == "/" and storm_in(tab) == detour.storm
+}
+
+test "a link opens its own storm in a tab that's keeping one, and a commit there keeps none" {
+  set_time_limit(2m)
+  (kept, linked) = (open_still("/"), open_still("/?storm=20827"))
+  for tab in [kept, linked] { press_all(tab, "1sn") }
+  linked.hide()
+  sleep_a_day(kept)
+  linked.show()
+  kept.visit("/?storm=1")
+  linked.visit("/")
+  expect storm_in(kept) == "1" and storm_in(linked) == "20828"
+}
