@@ -42,6 +42,8 @@ If the browser won't save a commit, it goes ahead with the warning "Your changes
 
 Until a reload, the tab holds its unsaved patches and keeps up with other tabs. Its next commit with room saves them all, storms and rounds alike, beside whatever other tabs have saved. If another has saved a different patch for one of those gaps, that patch stands. The tab drops its own from that gap on, in that rainbow alone, and says so.
 
+The plain address gives today's storm. A tab that has committed in that storm keeps it over a reload, on any later day, until you've pressed **See the rainbow**. A new tab and **Today's storm** still give today's.
+
 On an upright phone, a commit and **See the rainbow** each scroll the page to its top, so that the whole arch is in sight, and a report's score with it. You can scroll away again at any time. The page glides there, unless your device asks for less motion.
 
 ## The rules
@@ -114,6 +116,7 @@ These are only tested:
 - That a commit is saved or leaves one warning on show, over drawn runs of commits, dismissals and failed saves.
 - That two tabs keep each other's patches, and save their own, while the storage fills and empties. They're compared with a plain model.
 - That moving on is saved, and that a reload, a link, the logbook, Back and a new tab each reopen a storm where it was left.
+- That a tab keeps its day's storm over a reload on a later day, at every point of the storm, and when it lets it go.
 - That the page mentions another tab's patch and a damaged logbook, shows nothing of an overruled mix, and keeps a damaged text.
 - That a phone held sideways shows the rainbow, the target and every control together, with 44 pixels for a thumb. Four sizes are tried, from 640 by 300 to 956 by 440, and two for a round.
 - That an upright phone shows the whole arch as each patch goes up, with its score, and after See the rainbow. Four sizes are tried, from 320 by 553 to 540 by 600.
@@ -149,7 +152,7 @@ Nothing checks how the sounds sound.
 - Nothing is saved for the book. It makes each storm up again the first time that it's opened in a visit, which took 7 to 11 seconds for 365 storms, and is instant after that. Rounds are checked in the same way, at about 6 seconds for 1,000 of one paint.
 - A waiting card opens by itself, over your report, as soon as your patch is up. Going to another storm leaves it behind, and Back returns to it. The card for a gap that you've patched doesn't wait for later gaps, since the owner has settled that a gap can be tried out in any patched one. It doesn't bring that job back to the bench.
 - The messages about a waiting or unreadable patch stay until they're dismissed or no longer apply. An unreadable link stays in the address, so that it can be mended. Closing a card keeps the rest of the address, and adds no step for Back.
-- Today's storm goes by your own calendar, and doesn't change under you at midnight.
+- Today's storm goes by your own calendar, and doesn't change under you at midnight. A tab keeps its storm in the browser's session storage, so the address stays plain. Going to that address again in the same tab counts as a reload, and See the rainbow counts in whichever tab it's pressed.
 - A window that's at most 480 pixels high, and from 544 to 1023 wide, is taken for a phone held sideways. The rainbow and the target then stay beside the cans, and only the middle of the panel scrolls. On the smaller ones, the mute button goes under the paint book's. Below 640 by 300, the cans may need scrolling too.
 - A window that's under 544 pixels wide, and no wider than it's high, is taken for an upright phone. Other messages than a failed save's still lie over its rainbow until they're dismissed.
 - The page is light unless you've asked for high contrast, since a dark surround changes how paints look. It holds still if your device asks for less motion.

@@ -1,26 +1,48 @@
-// The page's address says which storm or practice round is being played. Without one, it's today's
+// The page's address says which storm or practice round is being played. Without one, it's the day's
 // storm. It may also have a patch that a friend has sent.
 import browser
 import router
 import time
+import ./rules/bands { Band }
 import ./rules/mixing { Recipe }
 import ./rules/patch_link { SentPatch, read_patch, spell }
 import ./rules/pigments { Pigment }
 import ./rules/rainbow { Rainbow }
 import ./rules/round { PracticePaint }
 import ./rules/storm { StormNumber }
+import ./saves
 
 const patch_names = ["gap", "patch"]
+const kept_key = "days-storm"
 
 // This doesn't follow the clock, so that midnight can't take a storm away from someone.
-var today = todays_storm()
+var days_storm = Rainbow { series: :storms, number: kept_storm() else todays_storm() }
 
 live named = named_storm() else named_round()
-pub live rainbow = @named else Rainbow { series: :storms, number: @today }
+var began_with_link = @named is not none
+pub live rainbow = @named else @days_storm
 pub live sent_patch = named_patch()
 
 pub live is_patch_unreadable =
   @sent_patch is none and patch_names.any(name => router.query(name) is not none)
+
+// The day's storm that this tab has committed in, unless it's since been finished in another.
+fn kept_storm() -> StormNumber? {
+  number = try number_in(Storage.get(:session, kept_key))
+  entry = saves.storms.entries.get(number) else return number
+  if entry.patches.size < Band.all.size or entry.is_on_report { number } else { none }
+}
+
+// After a commit in its day's storm, a tab has that storm at the plain address over a reload. A tab
+// that has only come by a link has no day's storm to keep.
+pub fn keep(patched: Rainbow) {
+  if patched != @days_storm or (@began_with_link and @named is not none) { return }
+  _ = Storage.set(:session, kept_key, "{patched.number}")
+}
+
+pub fn let_go(finished: Rainbow) {
+  if finished == @days_storm { _ = Storage.set(:session, kept_key, none) }
+}
 
 fn named_storm() -> Rainbow? {
   Rainbow { series: :storms, number: try number_in(router.query("storm")) }

@@ -116,7 +116,7 @@ fn commit_and_save() -> Bool {
   @was_overruled = not @unsaved.commit(@rainbow, saved, @shift, address.local_date())
   save()
   if not @unsaved.is_empty() { save_warning.raise(:patches) }
-  if @was_overruled { start(@rainbow) }
+  if @was_overruled { start(@rainbow) } else { address.keep(@rainbow) }
   not @was_overruled
 }
 
@@ -157,7 +157,11 @@ pub fn review(index: Int) { @play.review(index) }
 
 pub fn move_on() {
   if not @play.move_on() { return }
-  if @phase == :finished { motion.bring_rainbow_into_sight() }
+  if @phase == :finished {
+    address.let_go(@rainbow)
+    motion.bring_rainbow_into_sight()
+  }
+
   @was_overruled = false
   read_again()
   was_all_saved = @unsaved.is_empty()
