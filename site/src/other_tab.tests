@@ -94,3 +94,11 @@ test "of two tabs that commit at the same moment, the one whose patch is lost sa
   tab.store(:unsent, "logbook", helpers.saved_lime)
   expect tab.is_visible(message) and heading(tab) == "Gap 2 of 7"
 }
+
+// After a crash, the first tab to open puts back what was lost, and the others hear each key.
+test "a restored tab doesn't blame another for the patches that come back" {
+  tab = open_still()
+  tab.store(:unsent, "practice", helpers.saved_round(1, ["plum"]))
+  tab.store(:unsent, "logbook", helpers.saved_lime)
+  expect heading(tab) == "Gap 2 of 7" and not tab.is_visible(message)
+}
