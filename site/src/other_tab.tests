@@ -102,3 +102,34 @@ test "a restored tab doesn't blame another for the patches that come back" {
   tab.store(:unsent, "logbook", helpers.saved_lime)
   expect heading(tab) == "Gap 2 of 7" and not tab.is_visible(message)
 }
+
+type Press = nothing | key | can | bare_click
+
+test "a tab is quiet about a new patch just when it's under five seconds old, with nothing pressed" {
+  set_time_limit(5m)
+  (age, press) = each(
+    (0s, Press.nothing),
+    (4.5s, Press.nothing),
+    (5.1s, Press.nothing),
+    (0s, Press.key),
+    (0s, Press.can),
+    (0s, Press.bare_click),
+  )
+  (address, key, text) = each(
+    ("/?storm=1", "logbook", Text(helpers.saved_lime)),
+    (helpers.plum_round, "practice", helpers.saved_round(1, ["plum"])),
+  )
+  tab = open_still(address)
+  tab.store(:local, "muted", "true")
+  wait(age)
+  match press {
+    :nothing => {}
+    :key => tab.press("1")
+    :can => tab.click(css("li:first-child > .can"))
+    :bare_click => tab.fire_event(css("li:first-child > .can"), "click")
+  }
+
+  tab.store(:unsent, key, text)
+  expect heading(tab).starts_with("Gap 2")
+  expect tab.is_visible(message) == (age > 5s or press != :nothing)
+}
