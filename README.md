@@ -44,6 +44,8 @@ Until a reload, the tab holds its unsaved patches and keeps up with other tabs. 
 
 The plain address gives today's storm. A tab that has committed in that storm keeps it over a reload, on any later day, until you've pressed **See the rainbow**. A new tab and **Today's storm** still give today's.
 
+**For its first five seconds, while nothing has been pressed in it, a tab doesn't say that its gap was patched in another tab.** It still follows that patch. After a crash, the saved patches come back a moment after the tabs reopen, and the page can't tell that from another tab's play.
+
 On an upright phone, a commit and **See the rainbow** each scroll the page to its top, so that the whole arch is in sight, and a report's score with it. You can scroll away again at any time. The page glides there, unless your device asks for less motion.
 
 ## The rules
@@ -117,6 +119,7 @@ These are only tested:
 - That two tabs keep each other's patches, and save their own, while the storage fills and empties. They're compared with a plain model.
 - That moving on is saved, and that a reload, a link, the logbook, Back and a new tab each reopen a storm where it was left.
 - That a tab keeps its day's storm over a reload on a later day, at every point of the storm, and when it lets it go.
+- That tabs which reopen together after a killed browser blame no other tab, and that a tab is quiet only within the limit above.
 - That the page mentions another tab's patch and a damaged logbook, shows nothing of an overruled mix, and keeps a damaged text.
 - That a phone held sideways shows the rainbow, the target and every control together, with 44 pixels for a thumb. Four sizes are tried, from 640 by 300 to 956 by 440, and two for a round.
 - That an upright phone shows the whole arch as each patch goes up, with its score, and after See the rainbow. Four sizes are tried, from 320 by 553 to 540 by 600.

@@ -17,12 +17,12 @@ const step_time = 1.4s
 
 const overruled_message = "This gap was patched in another tab, and that patch stands."
 
-// What a killed browser had lost comes back a moment after the page opens. It looks like another
-// tab's save, except that there's no storage event.
+// What a killed browser had lost comes back a moment after the page opens. If another tab puts
+// it back, it looks just like that tab's own patch.
 var may_be_recovering = true
 
 task wait_for_signs_of_life {
-  await Window.wait_for(["storage", "pointerdown", "keydown"])
+  await Window.wait_for(["pointerdown", "keydown", "click"])
   @may_be_recovering = false
 }
 

@@ -65,6 +65,7 @@ test "the message waits for a player who's in the other tab, and goes once they 
   set_time_limit(2m)
   other = open_still()
   tab = open_still()
+  wait(6s)
   tab.hide()
   press_all(other, "2sn1s")
   other.close()

@@ -27,10 +27,11 @@ with tempfile.TemporaryDirectory(ignore_cleanup_errors=True) as profile:
         time.sleep(0.5)
         assert OVERRULED not in tab.text()
 
-        # A tab that's as new as that one was is still told of another's patch.
+        # A tab that's as new as that one was is still told of another's patch, once it's pouring.
         other = Tab(tab.browser)
         other.visit("/?storm=1")
         other.wait_for_heading("Gap 4 of 7")
+        other.press("1")
         tab.press("1", "s")
         other.wait_for_heading("%")
         time.sleep(0.5)
