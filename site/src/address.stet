@@ -1,5 +1,5 @@
-// The page's address says which storm or practice round is being played. Without one, it's the day's
-// storm. It may also have a patch that a friend has sent.
+// The page's address says which storm or practice round is being played. Without one, it's the
+// day's storm. It may also have a patch that a friend has sent.
 import browser
 import router
 import time

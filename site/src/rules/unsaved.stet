@@ -90,6 +90,11 @@ pub fn Unsaved.commit(
   shift: Shift,
   day: time.Date,
 ) -> Bool {
+  spec before = (old self).added_to(rainbow.series, old saved)
+  spec known = before.resume(rainbow.number, shift.jobs).shift
+  claim result
+    == (known.patches.size < shift.patches.size
+      and every gap, patch in known.patches { has_patch(shift.patches, gap, patch) })
   claim if result { @drafts.get(rainbow)?.shift == shift } else { identical(self, old self) }
   claim every other, draft in old @drafts { other == rainbow or @drafts.get(other) == draft }
 
