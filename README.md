@@ -67,7 +67,7 @@ Saving:
 - **The first patch in a gap is the one that the logbook keeps.** It takes every new patch that doesn't clash with one that it has, and leaves other storms alone. Going back to a storm restores its saved patches, up to the first that couldn't have been poured from its cans.
 - **A storm reopens where it was left.** After a commit, that's the patch's report. After moving on, it's the next gap with an empty bucket, or the whole rainbow. Moving on changes no saved patch, score or date, and a tab that's behind can't skip a later patch's report.
 - **If another tab has patched your gap, its patch stands.** Your guess is overruled and your commit is refused, even if the recipe is the same.
-- **Adding a tab's unsaved patches to a logbook keeps every patch that's in it,** and leaves other rainbows alone. A rainbow's unsaved patches all go in, unless one of their gaps has a different patch saved, and then none does.
+- **Adding a tab's unsaved patches to a logbook keeps every patch that's in it,** and leaves other rainbows alone. A rainbow's unsaved patches all go in, unless one of their gaps has a different patch saved, and then that rainbow is left as it was saved.
 - **Checking a tab's unsaved patches against a logbook forgets none,** unless it's in that logbook or its rainbow is reported as patched elsewhere. That's reported only for a gap that has a different patch saved. Showing the message, and the warning of a failed save, is only tested.
 - **A damaged save keeps each storm or round that's been read from it,** and makes none up. The reading itself is only tested, and a logbook that's cut short, or has lost a quote mark, loses all of its storms.
 
@@ -75,7 +75,7 @@ The book and practice:
 
 - **Every point lost in a storm is charged to exactly one paint,** the one that its note's headline names. The paints' points add up to the total. Each paint's three numbers, the order of the paints and the five worst patches are as "The paint book" describes.
 - **The book counts each saved patch once,** apart from those that were dropped as damaged, and never from an out-of-date save. **It leaves out a gap that this tab is pouring for, stirring or painting,** and any round's score that would include it.
-- **A round has three gaps in different bands.** Each offers its paint among three to five cans, and at least two need it. Saving a round changes no other.
+- **A round has three gaps in different bands.** Each offers its paint among three to five cans, and at least two have it in their best recipes. Saving a round changes no other.
 - **A round counts as finished just when all of its patches are up and you've moved on from the last.** The next round is the lowest that isn't finished, and the five that are listed are the highest that are. The count of them is only tested.
 
 Links:
@@ -139,6 +139,8 @@ Nothing checks how the sounds sound.
 - **Tinkering needn't wait until the rainbow is whole.** Every band's color is on show, and paints are the same in every storm, so a gap can be tried out in any patched one that has its cans, here or in another storm. The gap just before has all the paints that are needed about once in 250.
 - **A commit that can't be saved goes ahead, with its warning.** A reload then loses that patch and its report, and gives a second guess. If only the moving on couldn't be saved, a reload goes back to the report.
 - **To underestimate a pigment is to misjudge its strength, and pour too much.** Of several, the note blames the one whose excess, with nothing else wrong, would pull the color furthest the way that the patch went. That's a rule of thumb. The one that fell furthest short is named too, but never in the headline.
+- **A card waits for your own patch in its gap, and no longer.**
+- **A gap "needs" a paint that's in its best recipe,** even if another recipe could match it without.
 - **The help keeps its five mixes.** They show how one blue and one yellow mix before any commit, but none of them can be a target.
 - **A target may come round again** in practice, and **the logbook's average may include a patch that's being stirred.**
 
