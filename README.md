@@ -125,7 +125,7 @@ These are only tested:
 - That an upright phone shows the whole arch as each patch goes up, with its score, and after See the rainbow. Four sizes are tried, from 320 by 553 to 540 by 600.
 - That the book works by keyboard, and needs no sideways scrolling at 320, 390 or 667 pixels wide.
 
-Nothing checks how the sounds sound.
+Nothing checks how the sounds sound. A page test scrolls at once, so the glide, and its absence with less motion, were only checked by hand.
 
 ### Where one try isn't enforced
 
