@@ -114,3 +114,21 @@ test "a link opens its own storm in a tab that's keeping one, and a commit there
   linked.visit("/")
   expect storm_in(kept) == "1" and storm_in(linked) == "20828"
 }
+
+// This is noon on 2027-03-01.
+test "a kept storm's link has its own number, and its entry has the day of the latest patch"
+    with Clock = FakeClock { ms: 1_803_902_400_000 } {
+  set_time_limit(2m)
+  tab = open_still("/")
+  expect storm_in(tab) == "20878"
+  helpers.pour(tab, "Mallard Green")
+  press_all(tab, "sn")
+  sleep_a_day(tab)
+  tab.reload()
+  helpers.pour(tab, "Marigold Yellow")
+  for label in ["Commit and stir", "Copy link"] { tab.click(label) }
+  expect (tab.copied() else "").ends_with("?storm=20878&gap=2&patch=1marigold")
+  expect tab.address() == "/"
+  tab.click("Logbook")
+  expect tab.texts(css("td")) == ["Storm Rufus", "2027-03-02", "2 of 7", "29%"]
+}

@@ -193,3 +193,106 @@ test "if another tab saves the same scoops in any order, the patches after them 
   tab.reload()
   expect listed(tab) == ["Storm Barnaby", "3 of 7", "62%"]
 }
+
+test "a mute that's saved leaves a patch's warning, which goes once moving on has saved the patch" {
+  set_time_limit(2m)
+  tab = open_still()
+  tab.set_storage_full(true)
+  commit(tab, "Lime Green")
+  tab.set_storage_full(false)
+  tab.click("Mute")
+  expect copies_of(tab, warning) == 1
+  tab.click("Next gap")
+  expect copies_of(tab, warning) == 0
+  tab.reload()
+  expect heading(tab) == "Gap 2 of 7" and tab.attribute("Mute", "aria-pressed") == "true"
+}
+
+test "if only the moving on can't be saved, it gets the warning, and a reload gives the report" {
+  set_time_limit(2m)
+  tab = open_still()
+  commit(tab, "Lime Green")
+  tab.set_storage_full(true)
+  tab.click("Next gap")
+  expect heading(tab) == "Gap 2 of 7" and copies_of(tab, warning) == 1
+  tab.reload()
+  expect heading(tab) == "66% · The seam shows" and copies_of(tab, warning) == 0
+}
+
+test "an unsaved patch opens a friend's card and counts in the book, until a reload" {
+  set_time_limit(2m)
+  tab = open_still("/?storm=1&gap=1&patch=2puddle-1lime")
+  tab.set_storage_full(true)
+  commit(tab, "Lime Green")
+  expect tab.texts(css(".friend strong")) == ["93% · You'd never know"]
+  expect tab.is_visible(warning)
+  for label in ["Close", "Paint book"] { tab.click(label) }
+  expect tab.is_visible("1 patch, 0 perfect, 34 points lost")
+  tab.reload()
+  expect heading(tab) == "Gap 1 of 7"
+  tab.click("Paint book")
+  expect tab.is_visible("0 patches, 0 perfect, 0 points lost")
+}
+
+test "an unsaved round counts as finished, and is saved with the next round's first patch" {
+  set_time_limit(2m)
+  tab = open_still(plum_round)
+  tab.set_storage_full(true)
+  helpers.patch_with(tab, "Plum Purple")
+  expect heading(tab) == "The rainbow is whole: 32%"
+  tab.click("Next round")
+  expect tab.address() == "/?practice=plum&round=2" and copies_of(tab, warning) == 1
+  tab.set_storage_full(false)
+  commit(tab, "Plum Purple")
+  expect heading(tab).starts_with("48%") and copies_of(tab, warning) == 0
+  tab.reload()
+  for label in ["Paint book", "Plum Purple"] { tab.click(label) }
+  expect tab.texts(css(".rounds :is(p, a)"))
+    == ["You've finished 1 round of practice.", "Round 1 32%"]
+}
+
+test "the message that names a round outlasts a commit in a storm, and the other patch stands" {
+  set_time_limit(2m)
+  named = "Plum Purple, round 1, gap 1: {overruled}"
+  tab = open_still(plum_round)
+  tab.set_storage_full(true)
+  commit(tab, "Plum Purple")
+  dismiss(tab)
+  for label in ["Logbook", "Today's storm"] { tab.click(label) }
+  tab.set_storage_full(false)
+  other = open_still(plum_round)
+  commit(other, "Cloud White")
+  wait(100ms)
+  expect heading(other).starts_with("0%") and tab.is_visible(named)
+  press_all(tab, "1s")
+  expect heading(tab).contains("% · ") and tab.is_visible(named)
+  tab.back()
+  expect heading(tab).starts_with("0%") and tab.texts(css("#yours p")) == ["1 Cloud White"]
+}
+
+test "the warning goes, and nobody is blamed, once another tab has saved the same patch" {
+  set_time_limit(2m)
+  tab = open_still()
+  tab.set_storage_full(true)
+  commit(tab, "Lime Green")
+  tab.set_storage_full(false)
+  expect copies_of(tab, warning) == 1
+  other = open_still()
+  commit(other, "Lime Green")
+  wait(1s)
+  expect heading(tab) == "66% · The seam shows"
+  expect tab.count(css(".toast")) == 0 and other.count(css(".toast")) == 0
+}
+
+test "an earlier build's logbook still stands in after a save has failed" {
+  set_time_limit(2m)
+  tab = open_still()
+  tab.store(:local, "logbook", helpers.saved_lime)
+  tab.reload()
+  tab.set_storage_full(true)
+  commit(tab, "Apricot Orange")
+  expect heading(tab).starts_with("86%") and copies_of(tab, warning) == 1
+  expect listed(tab) == ["Storm Barnaby", "2 of 7", "76%"]
+  tab.reload()
+  expect heading(tab) == "Gap 2 of 7"
+}
