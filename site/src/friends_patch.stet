@@ -8,8 +8,7 @@ import ./game
 import ./rules/judging { verdict }
 import ./rules/results { card_for }
 
-// The game turns to a new address a moment after it changes.
-live sent = if game.rainbow == address.rainbow { address.sent_patch } else { none }
+live sent = if game.staying_on_bench is not none { address.sent_patch } else { none }
 live card = if @sent is some(sent) { card_for(sent, game.play) } else { none }
 
 task tell_of_wait {

@@ -1,45 +1,25 @@
-// The state of the game.
-import widgets/toasts
+// The rainbow that's on the bench, and what the player can do there.
 import ./address
 import ./motion
+import ./other_tab
+import ./recovery
 import ./rules/judging { verdict }
-import ./rules/logbook { Logbook }
 import ./rules/pigments { Pigment }
 import ./rules/play { Phase, Play }
-import ./rules/rainbow { Rainbow, Series }
-import ./rules/unsaved { Clash, Unsaved }
-import ./save_warning
+import ./rules/rainbow { Rainbow }
 import ./saves
 import ./sound
+import ./unsaved_work
 
 // How long the stirring takes, and then the painting.
 const step_time = 1.4s
 
-const overruled_message = "This gap was patched in another tab, and that patch stands."
-
-// What a killed browser had lost comes back a moment after the page opens. If another tab puts
-// it back, it looks just like that tab's own patch.
-var may_be_recovering = true
-
-task wait_for_signs_of_life {
-  await Window.wait_for(["pointerdown", "keydown", "click"])
-  @may_be_recovering = false
-}
-
-task wait_for_recovery {
-  await sleep(5s)
-  @may_be_recovering = false
-}
-
-var unsaved = Unsaved()
-pub live logbook = logbook_of(:storms)
-
-pub fn logbook_of(series: Series) -> Logbook { @unsaved.added_to(series, saves.logbook_of(series)) }
-
 pub var rainbow = address.rainbow
 pub var play = as_saved(@rainbow)
 var step_began = Clock.now()
-var was_overruled = false
+
+// The game turns to a new address a moment after it changes, and until then no rainbow is staying.
+pub live staying_on_bench: Rainbow? = if @rainbow == address.rainbow { @rainbow } else { none }
 
 pub live shift = @play.shift
 pub live phase = @play.phase
@@ -54,40 +34,16 @@ task keep_up {
   catch_up()
 }
 
-pub fn read_again() {
-  saves.read_again()
-  for series in @unsaved.series() {
-    for clash in @unsaved.settle(series, saves.logbook_of(series)) { tell_of(clash) }
-  }
-
-  if @unsaved.is_empty() { save_warning.withdraw(:patches) }
-}
-
-// A rainbow that's staying on the bench gets its message from `catch_up`.
-fn tell_of(clash: Clash) {
-  if clash.rainbow == @rainbow == address.rainbow { return }
-  message = "{clash.rainbow.title()}, gap {clash.gap + 1}: {overruled_message}"
-  toasts.show(message, kind: :warning, duration: 0s)
-}
-
 pub fn catch_up() {
-  read_again()
-  if @rainbow != address.rainbow {
-    @was_overruled = false
+  unsaved_work.settle(@staying_on_bench)
+  if @staying_on_bench is none {
+    other_tab.withdraw_from_bench()
     return start(address.rainbow)
   }
 
-  news = logbook_of(@rainbow.series).news_for(@rainbow.number, @play)
-  if news == :overruled and not @may_be_recovering { @was_overruled = true }
+  news = unsaved_work.added_to_saved(@rainbow.series).news_for(@rainbow.number, @play)
+  if news == :overruled and not recovery.may_be_under_way { other_tab.tell_of_patch(:bench) }
   if news != :nothing { start(@rainbow) }
-}
-
-// This doesn't time out, since the player is most likely looking at the other tab.
-task tell_of_other_tab {
-  run while @was_overruled
-
-  _ = await toasts.show_with_button(overruled_message, "OK", kind: :warning, duration: 0s)
-  @was_overruled = false
 }
 
 fn start(wanted: Rainbow) {
@@ -97,27 +53,21 @@ fn start(wanted: Rainbow) {
 }
 
 fn as_saved(wanted: Rainbow) -> Play {
-  logbook_of(wanted.series).resume(wanted.number, wanted.jobs())
-}
-
-// Work stays unsaved until it's been read back from the browser.
-fn save() {
-  for series in @unsaved.series() {
-    saves.write(series, logbook_of(series))
-    read_again()
-  }
+  unsaved_work.added_to_saved(wanted.series).resume(wanted.number, wanted.jobs())
 }
 
 // The recipe is saved before it's stirred, so a reload can't take it back.
 fn commit_and_save() -> Bool {
   if not @play.commit() { return false }
-  read_again()
-  saved = saves.logbook_of(@rainbow.series)
-  @was_overruled = not @unsaved.commit(@rainbow, saved, @shift, address.local_date())
-  save()
-  if not @unsaved.is_empty() { save_warning.raise(:patches) }
-  if @was_overruled { start(@rainbow) } else { address.keep(@rainbow) }
-  not @was_overruled
+  if not unsaved_work.save_commit(@rainbow, @shift, address.local_date()) {
+    other_tab.tell_of_patch(:bench)
+    start(@rainbow)
+    return false
+  }
+
+  other_tab.withdraw_from_bench()
+  address.keep(@rainbow)
+  true
 }
 
 // How far the stirring or the painting has got, from 0 before it begins to 1 once it's over.
@@ -162,12 +112,6 @@ pub fn move_on() {
     motion.bring_rainbow_into_sight()
   }
 
-  @was_overruled = false
-  read_again()
-  was_all_saved = @unsaved.is_empty()
-  @unsaved.move_on(@rainbow, saves.logbook_of(@rainbow.series), @shift)
-  save()
-
-  // Moving on doesn't bring back a warning that's been dismissed.
-  if was_all_saved and not @unsaved.is_empty() { save_warning.raise(:patches) }
+  other_tab.withdraw_from_bench()
+  unsaved_work.save_move_on(@rainbow, @shift)
 }

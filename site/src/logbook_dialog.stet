@@ -7,12 +7,13 @@ import ./address
 import ./game
 import ./rules/bands { Band }
 import ./rules/storm { name_of }
+import ./unsaved_work
 
 data Line { number: Int, name: Text, day: time.Date, patched: Int, average: Int }
 Line is fields.Fields
 
 pub view LogbookDialog(on.close) {
-  live lines = game.logbook.entries.map((number, entry) => Line {
+  live lines = unsaved_work.added_to_saved(:storms).entries.map((number, entry) => Line {
     number,
     name: name_of(number),
     day: entry.day,

@@ -2,6 +2,7 @@
 import ./game
 import ./rules/ledger { Ledger, Sheet }
 import ./rules/rainbow { Rainbow, Series }
+import ./unsaved_work
 
 // How long the marking may keep the page from drawing, or from hearing a press.
 const turn = 40ms
@@ -10,9 +11,9 @@ var ledger = Ledger()
 
 // A sheet for each of a series' entries. If the caller is stopped, what's been marked is kept.
 pub fn sheets_of(series: Series) -> List<Sheet> {
-  game.read_again()
+  unsaved_work.settle(game.staying_on_bench)
   loop {
-    logbook = game.logbook_of(series)
+    logbook = unsaved_work.added_to_saved(series)
     if @ledger.sheets(series, logbook, game.rainbow, game.play) is some(sheets) { return sheets }
 
     var turn_began = Clock.monotonic()
@@ -35,7 +36,7 @@ pub helper watch(series: Series) {
   pub var is_working = true
 
   task keep_up {
-    restart on game.logbook_of(series), game.rainbow, game.scores
+    restart on unsaved_work.added_to_saved(series), game.rainbow, game.scores
 
     @is_working = true
     @sheets = await sheets_of(series)
