@@ -257,3 +257,5 @@ fn could_belong_to(entry: Entry, rainbow: Rainbow) -> Bool {
   shift = Shift(rainbow.jobs(), entry.patches)
   shift.patches == entry.patches and judging.average(shift.scores()) == entry.average
 }
+
+pub fn is_damaged(text: Str) -> Bool { json.try_decode<Logbook>(text) is none }

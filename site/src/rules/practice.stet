@@ -14,17 +14,13 @@ pub fn Practice.logbook(self, paint: PracticePaint) -> Logbook {
   @logbooks.get(paint) else Logbook()
 }
 
-// Changes one paint's logbook.
-pub fn Practice.enter<R: Owned>(
-  edit self,
-  paint: PracticePaint,
-  change: fn(edit Logbook) -> R,
-) -> R {
+pub fn Practice.set_logbook(edit self, paint: PracticePaint, take logbook: Logbook) {
+  claim @logbooks.get(paint) == logbook
   claim every other: PracticePaint {
     other == paint or @logbooks.get(other) == (old @logbooks).get(other)
   }
 
-  change(edit @logbooks.get_or_insert(paint, Logbook()))
+  @logbooks[paint] = logbook
 }
 
 // Each round is saved as a line of its own, so that even a lost quote mark spoils no other.

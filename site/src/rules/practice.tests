@@ -6,7 +6,9 @@ import ./shift { Shift }
 fn begin(edit practice: Practice, paint: PracticePaint, round: RoundNumber) {
   shift = Shift(Rainbow { series: :practice(paint), number: round }.jobs(), [[paint]])
   day = time.Date.parse("2027-01-08") else panic("it's a real day")
-  expect practice.enter(paint, (edit logbook) => logbook.record(round, shift, day))
+  var logbook = practice.logbook(paint)
+  expect logbook.record(round, shift, day)
+  practice.set_logbook(paint, logbook)
 }
 
 fn three_rounds() -> Practice {
