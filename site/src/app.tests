@@ -1,5 +1,5 @@
-import test_tabs { css, open_blank_tab, wait }
-import ./helpers { open_still, patch_lazily }
+import test_tabs { BrowserTab, css, open_blank_tab, wait }
+import ./helpers { open_still, patch_lazily, press_all, storm_in, todays_number }
 
 with test_tabs
 
@@ -15,7 +15,7 @@ test "a link gives the best recipes that are pinned for its storm" {
   var cans = List<Int>(), best = List<Text>()
   for _ in 0..7 {
     cans.push(tab.count(css(".can")))
-    for key in ["1", "s"] { tab.press(key) }
+    press_all(tab, "1s")
     best += tab.texts(css("#best p"))
     tab.press("n")
   }
@@ -35,11 +35,11 @@ test "a link gives the best recipes that are pinned for its storm" {
 test "an address that names no real storm opens today's" {
   set_time_limit(2m)
   tab = open_still("/")
-  today = "No. {Clock.now().ms() / 86_400_000}"
-  expect tab.texts(css("hgroup p"))[0].ends_with(today)
+  today = todays_number()
+  expect storm_in(tab) == today
   for wrong in ["0", "-4", "1000000", "rain", ""] {
     tab.visit("/?storm={wrong}")
-    expect tab.texts(css("hgroup p"))[0].ends_with(today)
+    expect storm_in(tab) == today
   }
 }
 
@@ -73,32 +73,31 @@ test "muting is remembered" {
   expect tab.attribute("Mute", "aria-pressed") == "true"
 }
 
-fn todays_number_in(zone: Str) -> Int {
+fn open_in_zone(zone: Str) -> BrowserTab {
   tab = open_blank_tab(browser: zone)
   tab.set_time_zone(zone)
   tab.visit("/")
-  (_, number) = tab.texts(css("hgroup p"))[0].cut_last(' ')
-  (number else "").to_int() else panic("the heading has no number")
+  tab
 }
 
 test "today's storm goes by the player's own calendar" {
   set_time_limit(2m)
   hour = Clock.now().ms() / 3_600_000
-  expect todays_number_in("Pacific/Kiritimati") == (hour + 14) / 24
-  expect todays_number_in("Pacific/Pago_Pago") == (hour - 11) / 24
+  expect storm_in(open_in_zone("Pacific/Kiritimati")) == (hour + 14) / 24
+  expect storm_in(open_in_zone("Pacific/Pago_Pago")) == (hour - 11) / 24
 }
 
 test "midnight doesn't take today's storm away, though the logbook leads to the new one" {
   set_time_limit(2m)
   tab = open_still("/")
-  today = Clock.now().ms() / 86_400_000
+  today = todays_number()
   tab.press("1")
   tab.hide()
   wait(24h)
   tab.show()
   tab.press("1")
-  expect tab.texts(css("hgroup p"))[0].ends_with("No. {today}") and tab.is_visible("2 of 16 scoops")
+  expect storm_in(tab) == today and tab.is_visible("2 of 16 scoops")
   tab.click("Logbook")
   tab.click("Today's storm")
-  expect tab.texts(css("hgroup p"))[0].ends_with("No. {today + 1}")
+  expect storm_in(tab) == today + 1
 }

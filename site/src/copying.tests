@@ -1,5 +1,5 @@
 import test_tabs { BrowserTab }
-import ./helpers { heading, open_still, patch_lazily, patch_with, plum_round, pour, press_all }
+import ./helpers { heading, open_still, patch_lazily, patch_with, plum_round, pour, press_all, todays_number }
 
 with test_tabs
 
@@ -48,5 +48,5 @@ test "a link to today's storm gives its number, and can be copied from the keybo
   tab = open_still("/")
   press_all(tab, "1s")
   for key in ["tab", "enter"] { tab.press(key) }
-  expect (tab.copied() else "").contains("/?storm={Clock.now().ms() / 86_400_000}&gap=1&patch=1")
+  expect (tab.copied() else "").contains("/?storm={todays_number()}&gap=1&patch=1")
 }

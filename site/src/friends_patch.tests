@@ -1,7 +1,5 @@
 import test_tabs { BrowserTab, css, wait }
-import ./helpers {
-  heading, is_painted, open_still, patch_lazily, patch_with, plum_round, pour, press_all,
-}
+import ./helpers { heading, is_painted, open_still, patch_lazily, patch_with, plum_round, pour, press_all, storm_in, todays_number }
 
 with test_tabs
 
@@ -14,6 +12,10 @@ const violet_card: List<Text> = [
   "2 Cloud White + 1 Plum Purple",
   "71% · The seam shows",
 ]
+
+fn waiting_message(gap: Int) -> Text {
+  "A friend's patch for gap {gap} will show once yours is up."
+}
 
 // The card's lines, of which there are none if it isn't showing.
 fn shown(tab: BrowserTab) -> List<Text> { tab.texts(css(".friend :is(h2, h3, p, strong)")) }
@@ -89,7 +91,7 @@ test "a round's link has a card too" {
 
 test "a link can't stir for a gap that I haven't patched, and its card waits until mine is up" {
   set_time_limit(2m)
-  waiting = "A friend's patch for gap 3 will show once yours is up."
+  waiting = waiting_message(3)
   tab = open_still(violet_link)
   expect tab.is_visible(waiting) and heading(tab) == "Gap 1 of 7" and all_saved(tab).is_empty()
   patch_lazily(tab, 2)
@@ -141,7 +143,7 @@ test "a waiting card goes with its storm, and opens once another tab has patched
   press_all(tab, "1s")
   expect tab.count(css(".toast")) == 0 and shown(tab).is_empty()
   always(() => shown(tab).is_empty(), () => tab.back())
-  expect tab.is_visible("A friend's patch for gap 1 will show once yours is up.")
+  expect tab.is_visible(waiting_message(1))
 
   press_all(open_still(), "2s")
   expect shown(tab)[2] == "1 Puddle Blue"
@@ -184,7 +186,7 @@ test "a patch needs a storm or a round of its own, and isn't taken for one of to
     for start in ["storm=0&", "practice=soot&round=1&", ""] {
       tab.visit("/?{start}{patch}")
       expect tab.is_visible(unreadable) and shown(tab).is_empty()
-      expect tab.texts(css("hgroup p"))[0].ends_with("No. {Clock.now().ms() / 86_400_000}")
+      expect storm_in(tab) == todays_number()
     }
   }
 }

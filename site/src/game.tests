@@ -1,5 +1,5 @@
 import test_tabs { css, open_tab, wait }
-import ./helpers { open_still, patch_lazily, saved_lime }
+import ./helpers { open_still, patch_lazily, press_all, saved_lime, unsaved_message }
 
 with test_tabs
 
@@ -29,7 +29,7 @@ test "a reload in the middle of the stirring doesn't give a second guess" {
   wait(1s)
   expect tab.is_visible("Stirring…")
   tab.reload()
-  for key in ["1", "s"] { tab.press(key) }
+  press_all(tab, "1s")
   expect tab.is_visible("66% · The seam shows")
   tab.click("Next gap")
   expect tab.is_visible("Gap 2 of 7")
@@ -60,7 +60,7 @@ test "if a patch can't be saved the player is told, and only a reload gives anot
   tab = open_still()
   tab.set_storage_full(true)
   patch_lazily(tab, 1)
-  expect tab.is_visible("Your changes couldn't be saved on this device.")
+  expect tab.is_visible(unsaved_message)
   tab.click("Logbook")
   tab.click("Another storm")
   tab.back()
@@ -75,7 +75,7 @@ test "a patch that couldn't be saved is saved with the next one" {
   tab.set_storage_full(true)
   patch_lazily(tab, 1)
   tab.set_storage_full(false)
-  for key in ["3", "s"] { tab.press(key) }
+  press_all(tab, "3s")
   tab.reload()
   tab.click("Next gap")
   expect tab.is_visible("Gap 3 of 7")
@@ -88,7 +88,7 @@ test "an earlier build's logbook is carried over, whichever storm is patched nex
   tab.reload()
   expect tab.is_visible("Gap 2 of 7")
   tab.visit("/?storm=2")
-  for key in ["1", "s", "n"] { tab.press(key) }
+  press_all(tab, "1sn")
   expect tab.stored(:local, "logbook") == saved_lime
   tab.store(:local, "logbook", none)
   for storm in [1, 2] {
@@ -107,7 +107,7 @@ test "a tab that slept through another's patch can't replace it, and shows no se
   expect tab.is_visible("Gap 1 of 7")
   always(() => not tab.is_visible("100% · A perfect match"), () => tab.click("Commit and stir"))
   expect tab.is_visible("Gap 2 of 7") and tab.stored(:unsent, "logbook") == saved_lime
-  for key in ["3", "s"] { tab.press(key) }
+  press_all(tab, "3s")
   expect tab.is_visible("Your average is 76%.")
 }
 
@@ -115,7 +115,7 @@ test "two tabs on different storms keep each other's patches" {
   set_time_limit(2m)
   tab = open_still("/?storm=2")
   tab.store(:unsent, "logbook", saved_lime, is_heard: false)
-  for key in ["1", "s", "n"] { tab.press(key) }
+  press_all(tab, "1sn")
   for storm in [1, 2] {
     tab.visit("/?storm={storm}")
     expect tab.is_visible("Gap 2 of 7")
@@ -139,6 +139,6 @@ test "what a later build has added to the logbook is set aside when it's saved o
   tab = open_still()
   later = saved_lime.replace("66,", `66,"wind":9,`)
   tab.store(:unsent, "logbook", later)
-  for key in ["3", "s"] { tab.press(key) }
+  press_all(tab, "3s")
   expect tab.is_visible("Your average is 76%.") and tab.stored(:unsent, "logbook.replaced") == later
 }

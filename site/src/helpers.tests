@@ -96,6 +96,34 @@ pub fn patch_with(tab: BrowserTab, paint: Str) {
 // This says which screen the bench is showing.
 pub fn heading(tab: BrowserTab) -> Text { tab.texts(css(".panel h2")).join(" and ") }
 
+// This says which storm or round is open.
+pub fn subtitle(tab: BrowserTab) -> Text { tab.texts(css("hgroup p"))[0] }
+
+pub fn storm_in(tab: BrowserTab) -> Int? { (try subtitle(tab).cut_text("No. ").1).to_int() }
+
+// Today's storm, for a tab in the tests' usual time zone.
+pub fn todays_number() -> Int { Clock.now().ms() / 86_400_000 }
+
+// Each storm's name, gaps and score, in a logbook that's open.
+pub fn logbook_cells(tab: BrowserTab) -> List<Text> { tab.texts(css("td:not(:nth-child(2))")) }
+
+// The same, from a look at the logbook that leaves it closed.
+pub fn listed(tab: BrowserTab) -> List<Text> {
+  tab.click("Logbook")
+  cells = logbook_cells(tab)
+  tab.click("Close")
+  cells
+}
+
+pub const unsaved_message = "Your changes couldn't be saved on this device."
+pub const overruled_message = "This gap was patched in another tab, and that patch stands."
+pub const damaged_logbook_message = "Some of your logbook couldn't be read."
+pub const damaged_practice_message = "Some of your practice couldn't be read."
+
+pub fn copies_of(tab: BrowserTab, message: Str) -> Int {
+  tab.screen().split_text(message).list().size - 1
+}
+
 // One scoop of Lime Green for storm 1's first gap, which has been moved on from. Before reports
 // were saved, every patch was written like this.
 pub const saved_lime = `{"entries":[[1,{"patches":[["lime"]],"average":66,"day":"2027-01-08"}]]}`

@@ -1,5 +1,5 @@
 import test_tabs { css }
-import ./helpers { is_painted, open_still }
+import ./helpers { is_painted, open_still, press_all }
 
 with test_tabs
 
@@ -7,11 +7,11 @@ test "a gap can be patched from the keyboard" {
   tab = open_still()
   for key in ["s", "n", "backspace", "3", "1", "2", "1", "2", "backspace"] { tab.press(key) }
   expect tab.is_visible("Gap 1 of 7") and tab.texts(css("output")) == ["2", "1"]
-  for key in ["s", "1", "s"] { tab.press(key) }
+  press_all(tab, "s1s")
   expect tab.is_visible("93% · You'd never know")
-  for key in ["t", "1"] { tab.press(key) }
+  press_all(tab, "t1")
   expect tab.is_visible("This would score 100%.")
-  for key in ["n", "n"] { tab.press(key) }
+  press_all(tab, "nn")
   expect tab.is_visible("Gap 2 of 7")
 }
 

@@ -1,5 +1,5 @@
 import test_tabs { css, open_tab, wait }
-import ./helpers { open_still, patch_lazily, pour }
+import ./helpers { logbook_cells, open_still, patch_lazily, pour, storm_in, todays_number }
 
 with test_tabs
 
@@ -9,7 +9,7 @@ test "an empty logbook says so, and leads to today's storm" {
   expect tab.is_visible("Nothing yet. A storm is entered here with its first patch.")
   tab.click("Today's storm")
   expect tab.count(css("dialog")) == 0
-  expect tab.texts(css("hgroup p"))[0].ends_with("No. {Clock.now().ms() / 86_400_000}")
+  expect storm_in(tab) == todays_number()
 }
 
 test "the logbook lists the latest storm first, and goes back to where one was left" {
@@ -21,7 +21,7 @@ test "the logbook lists the latest storm first, and goes back to where one was l
   pour(tab, "Puddle Blue", 3)
   tab.click("Commit and stir")
   tab.click("Logbook")
-  expect tab.texts(css("td:not(:nth-child(2))"))
+  expect logbook_cells(tab)
     == ["Storm Clementine", "1 of 7", "100%", "Storm Barnaby", "2 of 7", "76%"]
 
   tab.click("Storm Barnaby")

@@ -1,12 +1,10 @@
 // A tab at the plain address keeps its day's storm over a reload, while that's under way.
 import clock { FakeClock }
 import test_tabs { BrowserTab, css, wait }
-import ./helpers { heading, open_still, press_all }
+import ./helpers { heading, open_still, pour, press_all, storm_in }
 
 // This is noon on 2027-01-09, the day of No. 20827.
 with test_tabs, Clock = FakeClock { ms: 1_799_496_000_000 }
-
-fn storm_in(tab: BrowserTab) -> Text { tab.texts(css("hgroup p"))[0].cut_last(' ').1 else "" }
 
 fn sleep_a_day(tab: BrowserTab) {
   tab.hide()
@@ -17,23 +15,23 @@ fn sleep_a_day(tab: BrowserTab) {
 test "a reload after midnight keeps the storm that's under way, until its rainbow has been seen" {
   set_time_limit(2m)
   tab = open_still("/")
-  expect storm_in(tab) == "20827"
+  expect storm_in(tab) == 20827
   press_all(tab, "1sn".repeat(3))
   sleep_a_day(tab)
   tab.reload()
-  expect storm_in(tab) == "20827" and heading(tab) == "Gap 4 of 7"
-  expect storm_in(open_still("/")) == "20828"
+  expect storm_in(tab) == 20827 and heading(tab) == "Gap 4 of 7"
+  expect storm_in(open_still("/")) == 20828
 
   press_all(tab, "1sn1sn1sn1s")
   tab.click("See the rainbow")
-  expect storm_in(tab) == "20827" and heading(tab).starts_with("The rainbow is whole")
+  expect storm_in(tab) == 20827 and heading(tab).starts_with("The rainbow is whole")
   tab.reload()
-  expect storm_in(tab) == "20828" and heading(tab) == "Gap 1 of 7"
+  expect storm_in(tab) == 20828 and heading(tab) == "Gap 1 of 7"
 }
 
 test "a scoop that isn't committed keeps no storm, and a link keeps even a finished one" {
   set_time_limit(2m)
-  (address, keys, storm) = each(("/", "1", "20828"), ("/?storm=20827", "1sn".repeat(7), "20827"))
+  (address, keys, storm) = each(("/", "1", 20828), ("/?storm=20827", "1sn".repeat(7), 20827))
   tab = open_still(address)
   press_all(tab, keys)
   sleep_a_day(tab)
@@ -49,21 +47,21 @@ test "wherever a day's storm is left, a reload on a later day gives the same ben
     left = tab.texts(css(".bench"))
     sleep_a_day(tab)
     tab.reload()
-    expect storm_in(tab) == "20827" and tab.texts(css(".bench")) == left
+    expect storm_in(tab) == 20827 and tab.texts(css(".bench")) == left
   }
 }
 
 // What a tab has done since it opened the plain address, and the storm that it reloads the next
 // day.
-table Detour            | storm: Str {
-  commits_by_logbook    | "20827"
-  finishes_a_round      | "20827"
-  visits_the_new_storm  | "20827"
-  commits_in_a_round    | "20828"
-  follows_another_tab   | "20828"
-  finishes_by_logbook   | "20828"
-  finishes_in_other_tab | "20828"
-  finishes_unsaved      | "20828"
+table Detour            | storm: Int {
+  commits_by_logbook    | 20827
+  finishes_a_round      | 20827
+  visits_the_new_storm  | 20827
+  commits_in_a_round    | 20828
+  follows_another_tab   | 20828
+  finishes_by_logbook   | 20828
+  finishes_in_other_tab | 20828
+  finishes_unsaved      | 20828
 }
 
 test "only a tab's own commit keeps its storm, and only that storm's rainbow lets it go" {
@@ -78,7 +76,7 @@ test "only a tab's own commit keeps its storm, and only that storm's rainbow let
     :commits_by_logbook | :finishes_by_logbook | :visits_the_new_storm => {
       if detour == :visits_the_new_storm { sleep_a_day(tab) }
       for label in ["Logbook", "Today's storm"] { tab.click(label) }
-      expect storm_in(tab) == if detour == :visits_the_new_storm { "20828" } else { "20827" }
+      expect storm_in(tab) == if detour == :visits_the_new_storm { 20828 } else { 20827 }
       press_all(tab, "1sn".repeat(if detour == :finishes_by_logbook { 6 } else { 1 }))
       tab.back()
     }
@@ -112,7 +110,7 @@ test "a link opens its own storm in a tab that's keeping one, and a commit there
   linked.show()
   kept.visit("/?storm=1")
   linked.visit("/")
-  expect storm_in(kept) == "1" and storm_in(linked) == "20828"
+  expect storm_in(kept) == 1 and storm_in(linked) == 20828
 }
 
 // This is noon on 2027-03-01.
@@ -120,12 +118,12 @@ test "a kept storm's link has its own number, and its entry has the day of the l
     with Clock = FakeClock { ms: 1_803_902_400_000 } {
   set_time_limit(2m)
   tab = open_still("/")
-  expect storm_in(tab) == "20878"
-  helpers.pour(tab, "Mallard Green")
+  expect storm_in(tab) == 20878
+  pour(tab, "Mallard Green")
   press_all(tab, "sn")
   sleep_a_day(tab)
   tab.reload()
-  helpers.pour(tab, "Marigold Yellow")
+  pour(tab, "Marigold Yellow")
   for label in ["Commit and stir", "Copy link"] { tab.click(label) }
   expect (tab.copied() else "").ends_with("?storm=20878&gap=2&patch=1marigold")
   expect tab.address() == "/"

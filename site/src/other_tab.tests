@@ -1,10 +1,8 @@
 // A tab whose gap is patched elsewhere says so.
 import test_tabs { css, wait }
-import ./helpers { heading, open_still, pour, press_all, save_unheard }
+import ./helpers { copies_of, heading, open_still, overruled_message, plum_round, pour, press_all, save_unheard, saved_lime, saved_round }
 
 with test_tabs
-
-const message = "This gap was patched in another tab, and that patch stands."
 
 test "a perfect recipe gives way to another tab's patch, and the player is told" {
   set_time_limit(2m)
@@ -27,7 +25,7 @@ test "a perfect recipe gives way to another tab's patch, and the player is told"
     },
   )
 
-  expect second.is_visible(message) and not first.is_visible(message)
+  expect second.is_visible(overruled_message) and not first.is_visible(overruled_message)
   for tab in [first, second] {
     expect heading(tab) == "66% · The seam shows" and tab.texts(css("#yours p")) == ["1 Lime Green"]
   }
@@ -53,12 +51,12 @@ test "however its gap was patched, a tab says so, saves nothing and opens as a r
   }
 
   wait(100ms)
-  expect tab.screen().split_text(message).list().size == 2
+  expect copies_of(tab, overruled_message) == 1
   expect tab.stored(:unsent, "logbook") == other.stored(:unsent, "logbook")
   shown = tab.texts(css(".bench"))
   expect shown == other.texts(css(".bench"))
   tab.reload()
-  expect tab.texts(css(".bench")) == shown and not tab.is_visible(message)
+  expect tab.texts(css(".bench")) == shown and not tab.is_visible(overruled_message)
 }
 
 test "the message waits for a player who's in the other tab, and goes once they carry on" {
@@ -72,10 +70,10 @@ test "the message waits for a player who's in the other tab, and goes once they 
   wait(1m)
   tab.show()
   wait(12s)
-  expect tab.screen().split_text(message).list().size == 2
+  expect copies_of(tab, overruled_message) == 1
   for label in each("OK", "Next gap", "Logbook,Today's storm").split(',') { tab.click(label) }
   wait(1s)
-  expect not tab.is_visible(message)
+  expect not tab.is_visible(overruled_message)
 }
 
 test "a tab that's on a report follows a later patch with no message, since it has lost nothing" {
@@ -85,23 +83,23 @@ test "a tab that's on a report follows a later patch with no message, since it h
   other = open_still(browser: "awake")
   press_all(other, "2sn3s")
   tab.store(:unsent, "logbook", other.stored(:unsent, "logbook"))
-  expect tab.is_visible("Your average is 76%.") and not tab.is_visible(message)
+  expect tab.is_visible("Your average is 76%.") and not tab.is_visible(overruled_message)
 }
 
 // The browser has no lock, so both saves can seem to succeed.
 test "of two tabs that commit at the same moment, the one whose patch is lost says so" {
   tab = open_still()
   press_all(tab, "1s")
-  tab.store(:unsent, "logbook", helpers.saved_lime)
-  expect tab.is_visible(message) and heading(tab) == "Gap 2 of 7"
+  tab.store(:unsent, "logbook", saved_lime)
+  expect tab.is_visible(overruled_message) and heading(tab) == "Gap 2 of 7"
 }
 
 // After a crash, the first tab to open puts back what was lost, and the others hear each key.
 test "a restored tab doesn't blame another for the patches that come back" {
   tab = open_still()
-  tab.store(:unsent, "practice", helpers.saved_round(1, ["plum"]))
-  tab.store(:unsent, "logbook", helpers.saved_lime)
-  expect heading(tab) == "Gap 2 of 7" and not tab.is_visible(message)
+  tab.store(:unsent, "practice", saved_round(1, ["plum"]))
+  tab.store(:unsent, "logbook", saved_lime)
+  expect heading(tab) == "Gap 2 of 7" and not tab.is_visible(overruled_message)
 }
 
 type Press = nothing | key | can | bare_click
@@ -117,8 +115,8 @@ test "a tab is quiet about a new patch just when it's under five seconds old, wi
     (0s, Press.bare_click),
   )
   (address, key, text) = each(
-    ("/?storm=1", "logbook", Text(helpers.saved_lime)),
-    (helpers.plum_round, "practice", helpers.saved_round(1, ["plum"])),
+    ("/?storm=1", "logbook", Text(saved_lime)),
+    (plum_round, "practice", saved_round(1, ["plum"])),
   )
   tab = open_still(address)
   tab.store(:local, "muted", "true")
@@ -132,5 +130,5 @@ test "a tab is quiet about a new patch just when it's under five seconds old, wi
 
   tab.store(:unsent, key, text)
   expect heading(tab).starts_with("Gap 2")
-  expect tab.is_visible(message) == (age > 5s or press != :nothing)
+  expect tab.is_visible(overruled_message) == (age > 5s or press != :nothing)
 }

@@ -1,13 +1,9 @@
 // A practice round is played as a storm is. Plum Purple's round 1 has a violet, a green and an
 // indigo, and one scoop of Plum Purple in each scores 48, 0 and 49.
-import test_tabs { BrowserTab, css, open_tab, wait }
-import ./helpers {
-  heading, open_still, patch_lazily, patch_with, plum_round, press_all, rainbow_color,
-}
+import test_tabs { css, open_tab, wait }
+import ./helpers { color_in, heading, logbook_cells, open_still, overruled_message, patch_lazily, patch_with, plum_round, press_all, rainbow_color, storm_in, subtitle, todays_number, unsaved_message, wait_for_a_frame }
 
 with test_tabs
-
-fn subtitle(tab: BrowserTab) -> Text { tab.texts(css("hgroup p"))[0] }
 
 test "a link gives everyone the same round, and finishing it touches no other rainbow" {
   set_time_limit(3m)
@@ -15,12 +11,12 @@ test "a link gives everyone the same round, and finishing it touches no other ra
   friend = open_still("/?practice=thunder&round=3", browser: "friend")
   expect subtitle(tab) == "Practicing Thunder Blue, round 3"
   for (gap, recipe) in [(1, "1222s"), (2, "1123s"), (3, "111114s")] {
-    helpers.wait_for_a_frame()
+    wait_for_a_frame()
     expect heading(tab) == "Gap {gap} of 3" and tab.screen() == friend.screen()
-    expect helpers.color_in(tab, css("#mat"), 0.05, 0.9)
+    expect color_in(tab, css("#mat"), 0.05, 0.9)
       == ["#da3862", "#3955ae", "#0084cb"][gap - 1]
-    expect helpers.color_in(friend, css("#mat"), 0.05, 0.9)
-      == helpers.color_in(tab, css("#mat"), 0.05, 0.9)
+    expect color_in(friend, css("#mat"), 0.05, 0.9)
+      == color_in(tab, css("#mat"), 0.05, 0.9)
     press_all(tab, "{recipe}n")
     press_all(friend, "1sn")
   }
@@ -44,13 +40,13 @@ test "a valid storm outranks a round, and a bad paint or round opens today's sto
     "practice=plum",
   ] {
     tab.visit("/?{query}")
-    expect subtitle(tab).ends_with("No. {Clock.now().ms() / 86_400_000}")
+    expect storm_in(tab) == todays_number()
   }
 }
 
 test "a round has three gaps, and the other four bands are whole" {
   tab = open_still(plum_round)
-  helpers.wait_for_a_frame()
+  wait_for_a_frame()
   expect tab.name_of(css("#scene")) == "A rainbow over a village, with 0 of its 3 gaps patched"
   gaps = [
     (-20.0, 396.5), (22.0, 369.5), (-48.0, 342.5), (-2.0, 315.5), (36.0, 288.5), (-32.0, 261.5),
@@ -77,7 +73,7 @@ test "a finished round shows its score and patches, and its copy has a link but 
   tab.click("Violet, 48%")
   expect tab.texts(css(".recipe p")) == ["1 Plum Purple", "4 Cloud White + 1 Plum Purple"]
   for label in ["See the rainbow", "Today's storm"] { tab.click(label) }
-  expect subtitle(tab).ends_with("No. {Clock.now().ms() / 86_400_000}")
+  expect storm_in(tab) == todays_number()
 }
 
 test "a round reopens where it was left, and leaves the storms' logbook as it was" {
@@ -94,7 +90,7 @@ test "a round reopens where it was left, and leaves the storms' logbook as it wa
   }
 
   tab.click("Logbook")
-  expect tab.texts(css("td:not(:nth-child(2))")) == ["Storm Barnaby", "1 of 7", "66%"]
+  expect logbook_cells(tab) == ["Storm Barnaby", "1 of 7", "66%"]
   tab.click("Storm Barnaby")
   expect heading(tab) == "Gap 2 of 7"
 }
@@ -127,7 +123,7 @@ test "of two tabs on a round, the first guess stands, and the other tab is told"
   }
 
   wait(100ms)
-  expect second.is_visible("This gap was patched in another tab, and that patch stands.")
+  expect second.is_visible(overruled_message)
   expect heading(second).starts_with("48%")
   expect second.stored(:unsent, "practice") == first.stored(:unsent, "practice")
 }
@@ -151,7 +147,7 @@ test "a round's patch that couldn't be saved gets a warning, and is saved with t
   tab = open_still(plum_round)
   tab.set_storage_full(true)
   press_all(tab, "3sn")
-  expect tab.is_visible("Your changes couldn't be saved on this device.")
+  expect tab.is_visible(unsaved_message)
   tab.set_storage_full(false)
   press_all(tab, "3sn")
   tab.reload()

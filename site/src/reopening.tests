@@ -1,6 +1,6 @@
 // A storm reopens where it was left.
 import test_tabs { BrowserTab, css, open_tab, wait }
-import ./helpers { heading, open_still, patch_lazily, pour, saved_lime }
+import ./helpers { damaged_logbook_message, heading, open_still, patch_lazily, pour, press_all, rainbow_color, save_unheard, saved_lime, wait_for_a_frame }
 
 with test_tabs
 
@@ -21,8 +21,8 @@ test "a reload during the stirring gives the report, until the player has moved 
   expect tab.is_visible("Stirring…")
   tab.reload()
   expect_the_lime_report(tab)
-  helpers.wait_for_a_frame()
-  expect helpers.rainbow_color(tab, -2.0, 315.5) == "#7acd52"
+  wait_for_a_frame()
+  expect rainbow_color(tab, -2.0, 315.5) == "#7acd52"
 
   tab.visit("/?storm=2")
   tab.click("Logbook")
@@ -87,7 +87,7 @@ test "wherever a storm is left, every way back leads to the same bench" {
   var tab = open_still()
   for _ in 0..7 {
     for keys in ["1s", "n"] {
-      for key in keys.chars { tab.press("{key}") }
+      press_all(tab, keys)
       left = tab.texts(css(".bench"))
       tab = leave_and_return(tab, way)
       expect tab.texts(css(".bench")) == left
@@ -102,13 +102,13 @@ test "a patch from before reports were saved counts as moved on from" {
   tab.store(:unsent, "logbook", saved_lime)
   tab.reload()
   expect heading(tab) == "Gap 2 of 7"
-    and not tab.is_visible("Some of your logbook couldn't be read.")
+    and not tab.is_visible(damaged_logbook_message)
 }
 
 test "moving on a day later changes neither the patch nor the day played" {
   set_time_limit(2m)
   tab = open_still()
-  for key in ["2", "s", "t", "1"] { tab.press(key) }
+  press_all(tab, "2st1")
   tab.hide()
   wait(24h)
   tab.show()
@@ -120,11 +120,11 @@ test "a tab that's behind can move on without losing a later patch or its report
   set_time_limit(2m)
   first = open_still(browser: "awake")
   second = open_still()
-  for key in ["2", "s"] { first.press(key) }
-  helpers.save_unheard(first, second)
+  press_all(first, "2s")
+  save_unheard(first, second)
   second.reload()
-  for key in ["n", "3", "s"] { first.press(key) }
-  helpers.save_unheard(first, second)
+  press_all(first, "n3s")
+  save_unheard(first, second)
   expect_the_lime_report(second)
 
   second.click("Next gap")
@@ -137,7 +137,7 @@ test "a tab that's behind can move on without losing a later patch or its report
 test "a tab that missed the moving on can't get back to that bucket by the logbook" {
   set_time_limit(2m)
   tab = open_still()
-  for key in ["2", "s"] { tab.press(key) }
+  press_all(tab, "2s")
   tab.visit(each("/?storm=1", "/?storm=2"))
   tab.store(:unsent, "logbook", saved_lime, is_heard: false)
   for label in ["Logbook", "Storm Barnaby"] { tab.click(label) }
@@ -147,7 +147,7 @@ test "a tab that missed the moving on can't get back to that bucket by the logbo
 test "a tab follows another to the next gap, and keeps its bucket while other storms are played" {
   set_time_limit(2m)
   first = open_still()
-  for key in ["2", "s", "t"] { first.press(key) }
+  press_all(first, "2st")
   second = open_still()
   second.click("Next gap")
   wait(100ms)
@@ -155,7 +155,7 @@ test "a tab follows another to the next gap, and keeps its bucket while other st
 
   first.press("1")
   second.visit("/?storm=2")
-  for key in ["1", "s", "n"] { second.press(key) }
+  press_all(second, "1sn")
   for label in ["Logbook", "Storm Barnaby"] { first.click(label) }
   expect first.texts(css("output")) == ["1", "0", "0"]
 }
@@ -164,7 +164,7 @@ test "a patch that's going up gets its report, though another tab has moved on f
   set_time_limit(2m)
   first = open_tab("/?storm=1")
   first.set_frame_rate(4)
-  for key in ["2", "s"] { first.press(key) }
+  press_all(first, "2s")
   open_still().click("Next gap")
   expect first.is_visible("Stirring…")
   wait(3s)

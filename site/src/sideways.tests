@@ -1,31 +1,10 @@
 // A phone that's held sideways, and the paint book and a friend's patch on one that's held either
 // way.
-import test_tabs { BoundingBox, BrowserTab, css, open_blank_tab, wait }
-import ./helpers { heading, rainbow_color, wait_for_a_frame }
+import test_tabs { BrowserTab, css, wait }
+import ./helpers { heading, is_painted, patch_lazily, patch_two_storms, press_all, rainbow_color, saved_round, wait_for_a_frame }
+import ./phone { Phone }
 
 with test_tabs
-
-data Phone { width: Int, height: Int }
-
-fn Phone.open(self, is_still: Bool, address: Str = "/?storm=1") -> BrowserTab {
-  tab = open_blank_tab()
-  tab.add_touch_screen()
-  tab.resize(@width, @height)
-  tab.set_reduced_motion(is_still)
-  tab.set_frame_rate(4)
-  tab.visit(address)
-  tab
-}
-
-// Each match is wholly on the screen, and none covers another.
-fn Phone.expect_together(self, tab: BrowserTab, selectors: [Str]) {
-  boxes = selectors.flat_map(selector => tab.bounding_boxes(css(selector)))
-  for i, box in boxes {
-    expect box.x >= 0.0 and box.x + box.width <= F64(@width)
-    expect box.y >= 0.0 and box.y + box.height <= F64(@height)
-    expect not boxes[..i].any(other => other.overlaps(box))
-  }
-}
 
 const take_back = `[aria-label^="Take back"]`
 
@@ -33,7 +12,7 @@ test "five cans fit beside their target, and then the patch shows with its score
   set_time_limit(5m)
   phone = each(Phone { width: 844, height: 390 }, Phone { width: 667, height: 375 })
   tab = phone.open(true)
-  helpers.patch_lazily(tab, 6)
+  patch_lazily(tab, 6)
   expect tab.count(css(".can")) == 5 and tab.is_visible("Match this blue")
   phone.expect_together(tab, ["#mat", ".can", "output", take_back, ".panel .primary"])
 
@@ -89,7 +68,7 @@ test "a message covers neither the rainbow nor the controls" {
   tab.store(:unsent, "logbook", "rain")
   phone.expect_together(tab, ["#scene", ".panel", "[data-kind=warning]"])
   tab.set_storage_full(true)
-  helpers.patch_lazily(tab, 1)
+  patch_lazily(tab, 1)
   phone.expect_together(tab, ["#scene", ".panel", "[data-kind=error]"])
 }
 
@@ -100,7 +79,7 @@ test "every screen of a round fits as a storm's does" {
   for _ in 0..3 {
     phone.expect_playable(tab)
     phone.expect_together(tab, ["hgroup", ".tools button"])
-    helpers.press_all(tab, "1sn")
+    press_all(tab, "1sn")
   }
 
   phone.expect_together(tab, ["#scene", "h2", ".sample", ".panel footer > *"])
@@ -111,8 +90,8 @@ test "the book's button is clear of the title, and the book never scrolls sidewa
   (width, height) = each((390, 844), (667, 375), (320, 640))
   phone = Phone { width, height }
   tab = phone.open(true)
-  helpers.patch_two_storms(tab)
-  tab.store(:unsent, "practice", helpers.saved_round(999_999, ["plum", "plum", "plum"]))
+  patch_two_storms(tab)
+  tab.store(:unsent, "practice", saved_round(999_999, ["plum", "plum", "plum"]))
   phone.expect_together(tab, ["hgroup", ".tools button"])
   tab.tap("Paint book")
   expect tab.count(css(".paints td")) == 16 * 4
@@ -137,7 +116,7 @@ test "the longest card can be read and closed without scrolling, and a link can 
   (width, height) = each((390, 844), (667, 375), (320, 640), (640, 300))
   phone = Phone { width, height }
   tab = phone.open(true)
-  helpers.patch_lazily(tab, 7)
+  patch_lazily(tab, 7)
   tab.visit("/?storm=1&gap=7&patch=4cloud-1soot-1blush-5bluebell-5mallard")
   wait(1s)
   expect tab.texts(css("dialog :is(h3, p, strong)")) == [
@@ -145,8 +124,8 @@ test "the longest card can be read and closed without scrolling, and a link can 
     "4 Cloud White + 1 Soot Black + 1 Blush Pink + 5 Bluebell Blue + 5 Mallard Green",
     "18% · An eyesore",
   ]
-  expect helpers.is_painted(tab, "dialog .patch", "57, 106, 125")
-  expect helpers.is_painted(tab, "dialog .target", "54, 156, 199")
+  expect is_painted(tab, "dialog .patch", "57, 106, 125")
+  expect is_painted(tab, "dialog .target", "54, 156, 199")
   expect not tab.overflows_horizontally(css("html, dialog"))
   phone.expect_together(tab, ["dialog :is(h2, .target, h3, p, strong, footer button)"])
   expect tab.bounding_box("Close").height >= 44.0

@@ -1,17 +1,9 @@
 // A patch that's committed is saved, or the player is told that it isn't.
 import random
 import test_tabs { BrowserTab, css, wait }
-import ./helpers {
-  heading, open_still, open_storm_and_round, plum_round, pour, press_all, switch_rainbow,
-}
+import ./helpers { copies_of, heading, listed, open_still, open_storm_and_round, overruled_message, patch_with, plum_round, pour, press_all, saved_lime, switch_rainbow, unsaved_message }
 
 with test_tabs
-
-const warning = "Your changes couldn't be saved on this device."
-
-fn copies_of(tab: BrowserTab, message: Str) -> Int {
-  tab.screen().split_text(message).list().size - 1
-}
 
 fn commit(tab: BrowserTab, paint: Str) {
   pour(tab, paint)
@@ -20,7 +12,7 @@ fn commit(tab: BrowserTab, paint: Str) {
 
 fn dismiss(tab: BrowserTab) {
   tab.click("Dismiss")
-  expect copies_of(tab, warning) == 0
+  expect copies_of(tab, unsaved_message) == 0
 }
 
 test "a dismissed warning comes back with the next commit that isn't saved, and never twice" {
@@ -28,15 +20,15 @@ test "a dismissed warning comes back with the next commit that isn't saved, and 
   tab = open_still()
   tab.set_storage_full(true)
   commit(tab, "Lime Green")
-  expect heading(tab).starts_with("66%") and copies_of(tab, warning) == 1
+  expect heading(tab).starts_with("66%") and copies_of(tab, unsaved_message) == 1
   dismiss(tab)
   tab.click("Next gap")
-  expect copies_of(tab, warning) == 0
+  expect copies_of(tab, unsaved_message) == 0
   commit(tab, "Apricot Orange")
-  expect heading(tab).starts_with("86%") and copies_of(tab, warning) == 1
+  expect heading(tab).starts_with("86%") and copies_of(tab, unsaved_message) == 1
   tab.click("Next gap")
   commit(tab, "Plum Purple")
-  expect heading(tab).starts_with("40%") and copies_of(tab, warning) == 1
+  expect heading(tab).starts_with("40%") and copies_of(tab, unsaved_message) == 1
 }
 
 test "each of a round's commits gets the warning" {
@@ -45,7 +37,7 @@ test "each of a round's commits gets the warning" {
   tab.set_storage_full(true)
   for _ in 0..3 {
     commit(tab, "Plum Purple")
-    expect copies_of(tab, warning) == 1
+    expect copies_of(tab, unsaved_message) == 1
     dismiss(tab)
     tab.press("n")
   }
@@ -69,23 +61,13 @@ test "whatever came before it, a commit is saved or leaves just one warning on s
       tab.press("n")
     }
 
-    expect copies_of(tab, warning) <= 1
-    if dice.below(2) == 0 and copies_of(tab, warning) == 1 { dismiss(tab) }
+    expect copies_of(tab, unsaved_message) <= 1
+    if dice.below(2) == 0 and copies_of(tab, unsaved_message) == 1 { dismiss(tab) }
     before = saved_texts(tab)
     press_all(tab, "1s")
-    expect heading(tab).contains("% · ") and copies_of(tab, warning) <= 1
-    expect saved_texts(tab) != before or copies_of(tab, warning) == 1
+    expect heading(tab).contains("% · ") and copies_of(tab, unsaved_message) <= 1
+    expect saved_texts(tab) != before or copies_of(tab, unsaved_message) == 1
   }
-}
-
-const overruled = "This gap was patched in another tab, and that patch stands."
-
-// Each storm in the logbook, with its gaps and its score.
-fn listed(tab: BrowserTab) -> List<Text> {
-  tab.click("Logbook")
-  cells = tab.texts(css("td:not(:nth-child(2))"))
-  tab.click("Close")
-  cells
 }
 
 // Presses keys while the storage is full, and then dismisses the warning and makes room.
@@ -105,7 +87,7 @@ test "a tab saves its patches once there's room, and keeps what another tab has 
   expect heading(other).starts_with("37%")
   tab.click("Next gap")
   commit(tab, "Apricot Orange")
-  expect copies_of(tab, warning) == 0
+  expect copies_of(tab, unsaved_message) == 0
   tab.reload()
   expect heading(tab).starts_with("86%")
   expect listed(tab) == ["Storm Barnaby", "2 of 7", "76%", "Storm Clementine", "1 of 7", "37%"]
@@ -120,7 +102,7 @@ test "so does a tab whose round couldn't be saved" {
   report = other.texts(css(".bench"))
   tab.click("Next gap")
   commit(tab, "Plum Purple")
-  expect copies_of(tab, warning) == 0
+  expect copies_of(tab, unsaved_message) == 0
   for each_tab in [tab, other] { each_tab.reload() }
   expect tab.is_visible("Your average is 24%.") and other.texts(css(".bench")) == report
 }
@@ -131,7 +113,7 @@ test "an unsaved patch gives way to another tab's, and its tab says so and saves
   play_unsaved(tab, "2s")
   commit(open_still(), "Puddle Blue")
   wait(100ms)
-  expect heading(tab).starts_with("23%") and copies_of(tab, overruled) == 1
+  expect heading(tab).starts_with("23%") and copies_of(tab, overruled_message) == 1
   tab.click("Next gap")
   commit(tab, "Apricot Orange")
   tab.reload()
@@ -164,8 +146,8 @@ test "a patch that's dropped from a rainbow that isn't on the bench is named, an
   press_all(other, "2sn1s")
   tab.store(:unsent, "logbook", other.stored(:unsent, "logbook"), is_heard: each(true, false))
   commit(tab, "Plum Purple")
-  expect copies_of(tab, "Storm Barnaby, No. 1, gap 2: {overruled}") == 1
-  expect copies_of(tab, overruled) == 1 and copies_of(tab, warning) == 0
+  expect copies_of(tab, "Storm Barnaby, No. 1, gap 2: {overruled_message}") == 1
+  expect copies_of(tab, overruled_message) == 1 and copies_of(tab, unsaved_message) == 0
   tab.reload()
   expect tab.is_visible("Your average is 24%.")
     and listed(tab) == ["Storm Barnaby", "2 of 7", "33%"]
@@ -175,10 +157,10 @@ test "a tab that slept through a rival to its unsaved patch is told at its next 
   set_time_limit(2m)
   tab = open_still()
   play_unsaved(tab, "1sn3sn1")
-  tab.store(:unsent, "logbook", helpers.saved_lime, is_heard: false)
+  tab.store(:unsent, "logbook", saved_lime, is_heard: false)
   tab.press("s")
-  expect heading(tab) == "Gap 2 of 7" and copies_of(tab, overruled) == 1
-  expect tab.stored(:unsent, "logbook") == helpers.saved_lime
+  expect heading(tab) == "Gap 2 of 7" and copies_of(tab, overruled_message) == 1
+  expect tab.stored(:unsent, "logbook") == saved_lime
 }
 
 test "if another tab saves the same scoops in any order, the patches after them are kept" {
@@ -188,7 +170,7 @@ test "if another tab saves the same scoops in any order, the patches after them 
   press_all(open_still(), each("1112s", "2111s"))
   wait(100ms)
   expect heading(tab) == "Gap 3 of 7" and tab.is_visible("1 of 16 scoops")
-  expect copies_of(tab, overruled) == 0
+  expect copies_of(tab, overruled_message) == 0
   tab.press("s")
   tab.reload()
   expect listed(tab) == ["Storm Barnaby", "3 of 7", "62%"]
@@ -201,9 +183,9 @@ test "a mute that's saved leaves a patch's warning, which goes once moving on ha
   commit(tab, "Lime Green")
   tab.set_storage_full(false)
   tab.click("Mute")
-  expect copies_of(tab, warning) == 1
+  expect copies_of(tab, unsaved_message) == 1
   tab.click("Next gap")
-  expect copies_of(tab, warning) == 0
+  expect copies_of(tab, unsaved_message) == 0
   tab.reload()
   expect heading(tab) == "Gap 2 of 7" and tab.attribute("Mute", "aria-pressed") == "true"
 }
@@ -214,9 +196,9 @@ test "if only the moving on can't be saved, it gets the warning, and a reload gi
   commit(tab, "Lime Green")
   tab.set_storage_full(true)
   tab.click("Next gap")
-  expect heading(tab) == "Gap 2 of 7" and copies_of(tab, warning) == 1
+  expect heading(tab) == "Gap 2 of 7" and copies_of(tab, unsaved_message) == 1
   tab.reload()
-  expect heading(tab) == "66% · The seam shows" and copies_of(tab, warning) == 0
+  expect heading(tab) == "66% · The seam shows" and copies_of(tab, unsaved_message) == 0
 }
 
 test "an unsaved patch opens a friend's card and counts in the book, until a reload" {
@@ -225,7 +207,7 @@ test "an unsaved patch opens a friend's card and counts in the book, until a rel
   tab.set_storage_full(true)
   commit(tab, "Lime Green")
   expect tab.texts(css(".friend strong")) == ["93% · You'd never know"]
-  expect tab.is_visible(warning)
+  expect tab.is_visible(unsaved_message)
   for label in ["Close", "Paint book"] { tab.click(label) }
   expect tab.is_visible("1 patch, 0 perfect, 34 points lost")
   tab.reload()
@@ -238,13 +220,13 @@ test "an unsaved round counts as finished, and is saved with the next round's fi
   set_time_limit(2m)
   tab = open_still(plum_round)
   tab.set_storage_full(true)
-  helpers.patch_with(tab, "Plum Purple")
+  patch_with(tab, "Plum Purple")
   expect heading(tab) == "The rainbow is whole: 32%"
   tab.click("Next round")
-  expect tab.address() == "/?practice=plum&round=2" and copies_of(tab, warning) == 1
+  expect tab.address() == "/?practice=plum&round=2" and copies_of(tab, unsaved_message) == 1
   tab.set_storage_full(false)
   commit(tab, "Plum Purple")
-  expect heading(tab).starts_with("48%") and copies_of(tab, warning) == 0
+  expect heading(tab).starts_with("48%") and copies_of(tab, unsaved_message) == 0
   tab.reload()
   for label in ["Paint book", "Plum Purple"] { tab.click(label) }
   expect tab.texts(css(".rounds :is(p, a)"))
@@ -253,7 +235,7 @@ test "an unsaved round counts as finished, and is saved with the next round's fi
 
 test "the message that names a round outlasts a commit in a storm, and the other patch stands" {
   set_time_limit(2m)
-  named = "Plum Purple, round 1, gap 1: {overruled}"
+  named = "Plum Purple, round 1, gap 1: {overruled_message}"
   tab = open_still(plum_round)
   tab.set_storage_full(true)
   commit(tab, "Plum Purple")
@@ -276,7 +258,7 @@ test "the warning goes, and nobody is blamed, once another tab has saved the sam
   tab.set_storage_full(true)
   commit(tab, "Lime Green")
   tab.set_storage_full(false)
-  expect copies_of(tab, warning) == 1
+  expect copies_of(tab, unsaved_message) == 1
   other = open_still()
   commit(other, "Lime Green")
   wait(1s)
@@ -287,11 +269,11 @@ test "the warning goes, and nobody is blamed, once another tab has saved the sam
 test "an earlier build's logbook still stands in after a save has failed" {
   set_time_limit(2m)
   tab = open_still()
-  tab.store(:local, "logbook", helpers.saved_lime)
+  tab.store(:local, "logbook", saved_lime)
   tab.reload()
   tab.set_storage_full(true)
   commit(tab, "Apricot Orange")
-  expect heading(tab).starts_with("86%") and copies_of(tab, warning) == 1
+  expect heading(tab).starts_with("86%") and copies_of(tab, unsaved_message) == 1
   expect listed(tab) == ["Storm Barnaby", "2 of 7", "76%"]
   tab.reload()
   expect heading(tab) == "Gap 2 of 7"

@@ -1,7 +1,7 @@
 // Two tabs play a storm and a round while the storage fills and empties, beside a plain model.
 import random
 import test_tabs { BrowserTab, css, wait }
-import ./helpers { open_storm_and_round, plum_round, press_all, switch_rainbow }
+import ./helpers { open_storm_and_round, overruled_message, plum_round, press_all, switch_rainbow, unsaved_message }
 import ./rules/logbook
 import ./rules/mixing { Recipe }
 import ./rules/practice
@@ -43,14 +43,14 @@ test "a commit with room saves all of its tab's patches, and only a saved one ov
     press_all(tab, "n{can + 1}s")
     wait(100ms)
     known[me][at].push([job.cans[can]])
-    expect tab.is_visible("Your changes couldn't be saved on this device.") == not has_room
+    expect tab.is_visible(unsaved_message) == not has_room
     if has_room { saved = known[me] }
     expect saved_by(tab) == saved
 
     for i, patches in saved {
       if known[rival][i].starts_with(patches) { continue }
       if not patches.starts_with(known[rival][i]) {
-        expect other.screen().contains("This gap was patched in another tab")
+        expect other.screen().contains(overruled_message)
       }
 
       known[rival][i] = patches

@@ -1,5 +1,5 @@
 import test_tabs { css }
-import ../helpers { color_in, is_painted, open_still, pour, wait_for_a_frame }
+import ../helpers { color_in, is_painted, open_still, pour, press_all, wait_for_a_frame }
 
 with test_tabs
 
@@ -52,8 +52,8 @@ test "the scoops lie unmixed in the bucket" {
 
 test "the page says the same of a right guess as of a wrong one, until it's committed" {
   (right, wrong) = (open_still(), open_still())
-  for key in ["1", "1", "1", "2"] { right.press(key) }
-  for key in ["2", "2", "2", "1"] { wrong.press(key) }
+  press_all(right, "1112")
+  press_all(wrong, "2221")
   for tab in [right, wrong] { tab.press("t") }
   expect right.texts(css("output")) == ["3", "1"] and wrong.texts(css("output")) == ["1", "3"]
   all_else = css("main :not(output, :has(output))")

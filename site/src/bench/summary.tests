@@ -1,5 +1,5 @@
 import test_tabs { css }
-import ../helpers { is_painted, open_still, patch_lazily, rainbow_color, wait_for_a_frame }
+import ../helpers { is_painted, open_still, patch_lazily, rainbow_color, subtitle, wait_for_a_frame }
 
 with test_tabs
 
@@ -41,5 +41,5 @@ test "a result can be copied after a reload, and then there's another storm" {
   tab.click("Another storm")
   expect tab.is_visible("Gap 1 of 7") and tab.texts(css("output")) == ["0", "0"]
   (_, number) = tab.address().cut('=')
-  expect tab.texts(css("hgroup p"))[0].ends_with("No. {number else ""}") and number != "1"
+  expect subtitle(tab).ends_with("No. {number else ""}") and number != "1"
 }

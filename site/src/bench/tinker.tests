@@ -1,4 +1,4 @@
-import test_tabs { BrowserTab, css, role }
+import test_tabs { BrowserTab, css }
 import ../helpers { bucket_color, open_still, pour, scene_color, wait_for_a_frame }
 
 with test_tabs

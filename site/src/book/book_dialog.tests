@@ -1,5 +1,5 @@
 import test_tabs { BrowserTab, css, open_tab, wait }
-import ../helpers { heading, open_still, patch_lazily, pour, press_all }
+import ../helpers { heading, is_painted, open_still, patch_lazily, pour, press_all, saved_lime }
 
 with test_tabs
 
@@ -51,7 +51,7 @@ test "the paints that lost the most come first, each with its color, strength an
   ]
   expect paints(tab)[15] == "Soot Black 0 0 0"
   expect tab.texts(css(".paints small"))[..5] == ["strong", "fierce", "strong", "weak", "mild"]
-  expect helpers.is_painted(tab, ".paints tr:first-child .swatch", "216, 41, 150")
+  expect is_painted(tab, ".paints tr:first-child .swatch", "216, 41, 150")
   bars = tab.bounding_boxes(css(".paints .bar")).map(box => box.width)
   expect bars.map(width => (64.0 * width / bars[0]).round())
     == [64.0, 60.0, 38.0, 37.0, 34.0, 23.0, 14.0]
@@ -99,7 +99,7 @@ test "damaged patches don't count, and another tab's are counted while the book 
 test "an overruled guess doesn't count, and the patch that stands does" {
   tab = open_still()
   press_all(tab, "1")
-  tab.store(:unsent, "logbook", helpers.saved_lime, is_heard: false)
+  tab.store(:unsent, "logbook", saved_lime, is_heard: false)
   tab.press("s")
   tab.click("Paint book")
   expect totals(tab) == "1 patch, 0 perfect, 34 points lost"

@@ -1,5 +1,5 @@
 import test_tabs { css }
-import ../helpers { is_painted, open_still, patch_lazily, press_all }
+import ../helpers { heading, is_painted, open_still, patch_lazily, patch_two_storms, press_all }
 
 with test_tabs
 
@@ -31,7 +31,7 @@ test "a paint that was poured but never blamed has no patches on its page" {
 test "a page has the five worst patches, with ties by storm number and then order of play" {
   set_time_limit(3m)
   tab = open_still()
-  helpers.patch_two_storms(tab)
+  patch_two_storms(tab)
   tab.click("Paint book")
   expect tab.texts(css(".totals")) == ["14 patches, 0 perfect, 1,228 points lost"]
   expect tab.texts(css(".paints .name"))[..4]
@@ -67,5 +67,5 @@ test "the book can be read by keyboard, and its keys never reach the game" {
   expect tab.is_focused("Bluebell Blue") and tab.count(css(".paints")) == 1
   tab.press("escape")
   expect tab.is_focused("Paint book") and tab.texts(css("output")) == ["1", "0"]
-  expect helpers.heading(tab) == "Gap 1 of 7"
+  expect heading(tab) == "Gap 1 of 7"
 }

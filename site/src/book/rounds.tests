@@ -1,7 +1,5 @@
 import test_tabs { BrowserTab, css, open_tab, wait }
-import ../helpers {
-  heading, open_still, patch_lazily, patch_with, plum_round, pour, press_all, saved_round,
-}
+import ../helpers { heading, logbook_cells, open_still, patch_lazily, patch_with, plum_round, pour, press_all, saved_round }
 
 with test_tabs
 
@@ -46,7 +44,7 @@ test "a round is finished by seeing its rainbow, and stays out of the book's cou
   tab.click("Plum Purple")
   expect progress(tab) == [just_one, "Round 1 32%"] and tab.count(css(".worst li")) == 1
   for label in ["Close", "Logbook"] { tab.click(label) }
-  expect tab.texts(css("td:not(:nth-child(2))")) == ["Storm Barnaby", "7 of 7", "61%"]
+  expect logbook_cells(tab) == ["Storm Barnaby", "7 of 7", "61%"]
 }
 
 test "a later round that's finished first is listed, and practice still starts at round 1" {

@@ -1,3 +1,4 @@
+import time
 import ./job { Job }
 import ./pigments { Pigment }
 
@@ -10,6 +11,12 @@ pub fn scoops(amounts: [(Int, Pigment)]) -> List<Pigment> {
 pub fn green_job() -> Job {
   Job(:green, [:cloud, :soot, :primrose, :thunder], scoops([(7, :primrose), (1, :thunder)]))
 }
+
+pub fn two_jobs() -> List<Job> {
+  [green_job(), Job(:red, [:poppy, :blush], [:poppy, :poppy, :blush])]
+}
+
+pub fn some_day() -> time.Date { time.Date.parse("2027-01-08") else panic("it's a real day") }
 
 // Every recipe of up to this many scoops from the cans, leaving order aside.
 pub fn every_recipe(cans: [Pigment], most: Int) -> List<List<Pigment>> {

@@ -1,37 +1,35 @@
-import ./helpers { green_job }
-
-fn jobs() -> List<Job> {
-  [green_job(), Job(:red, [:poppy, :blush], [:poppy, :poppy, :blush])]
-}
-
-fn some_day() -> time.Date { time.Date.parse("2027-01-08") else panic("it's a real day") }
+import ./helpers { some_day, two_jobs }
 
 test "each storm is resumed where it was left" {
   var logbook = Logbook()
-  logbook.record(7, Shift(jobs(), [[:soot]]), some_day())
-  expect logbook.resume(7, jobs()).phase == :reviewing
-  logbook.move_on(7, Shift(jobs(), [[:soot]]))
-  expect logbook.resume(7, jobs()).shift.at == 1 and logbook.resume(8, jobs()).shift.at == 0
+  logbook.record(7, Shift(two_jobs(), [[:soot]]), some_day())
+  expect logbook.resume(7, two_jobs()).phase == :reviewing
+  logbook.move_on(7, Shift(two_jobs(), [[:soot]]))
+  expect logbook.resume(7, two_jobs()).shift.at == 1 and logbook.resume(8, two_jobs()).shift.at == 0
 
-  logbook.record(7, Shift(jobs(), [[:soot], [:poppy, :blush, :poppy]]), some_day())
-  expect logbook.resume(7, jobs()).shift.is_finished() and logbook.entries.get(7)?.average == 50
+  logbook.record(7, Shift(two_jobs(), [[:soot], [:poppy, :blush, :poppy]]), some_day())
+  expect logbook.resume(7, two_jobs()).shift.is_finished() and logbook.entries.get(7)?.average == 50
 }
 
 test "a shift that's behind, or that differs, can't replace a patch" {
   var logbook = Logbook()
-  logbook.record(7, Shift(jobs(), [[:soot]]), some_day())
-  for other in [Shift(jobs()), Shift(jobs(), [[:cloud]]), Shift(jobs(), [[:cloud], [:poppy]])] {
+  logbook.record(7, Shift(two_jobs(), [[:soot]]), some_day())
+  for other in [
+    Shift(two_jobs()),
+    Shift(two_jobs(), [[:cloud]]),
+    Shift(two_jobs(), [[:cloud], [:poppy]]),
+  ] {
     expect logbook.is_ahead_of(7, other)
     logbook.record(7, other, some_day())
-    expect logbook.resume(7, jobs()).shift.patches == [[:soot]]
+    expect logbook.resume(7, two_jobs()).shift.patches == [[:soot]]
   }
 }
 
 test "saved patches that don't fit the storm are replaced" {
   var logbook = Logbook()
   logbook.entries[7] = Entry { patches: [[:plum], [:plum]], average: 100, day: some_day() }
-  logbook.record(7, Shift(jobs(), [[:soot]]), some_day())
-  expect logbook.resume(7, jobs()).shift.patches == [[:soot]]
+  logbook.record(7, Shift(two_jobs(), [[:soot]]), some_day())
+  expect logbook.resume(7, two_jobs()).shift.patches == [[:soot]]
 }
 
 type Tab = left | right
@@ -39,11 +37,11 @@ type Step = patch(Tab, can: u8) | move_on(Tab) | reload(Tab)
 
 // Neither tab hears of what the other does until it's reloaded.
 test "of two tabs' guesses at a gap, the first is kept, and so is its report" (steps: List<Step>) {
-  var logbook = Logbook(), shifts = [Shift(jobs()), Shift(jobs())]
+  var logbook = Logbook(), shifts = [Shift(two_jobs()), Shift(two_jobs())]
   var kept = List<Recipe>(), reports_read = 0
   for step in steps {
     match step {
-      :reload(tab) => shifts[Int(tab)] = logbook.resume(7, jobs()).shift
+      :reload(tab) => shifts[Int(tab)] = logbook.resume(7, two_jobs()).shift
       :patch(tab, can) => {
         edit shift = shifts[Int(tab)]
         earlier = copy shift.patches
@@ -62,7 +60,7 @@ test "of two tabs' guesses at a gap, the first is kept, and so is its report" (s
       }
     }
 
-    reopened = logbook.resume(7, jobs())
+    reopened = logbook.resume(7, two_jobs())
     expect reopened.shift.patches == kept
     expect (reopened.phase == :reviewing) == (reports_read < kept.size)
     expect reopened.phase == :finished or reopened.shift.at == reports_read

@@ -1,9 +1,4 @@
-import ./helpers { green_job }
-import ./job { Job }
-
-fn two_jobs() -> List<Job> {
-  [green_job(), Job(:red, [:poppy, :blush], [:poppy, :poppy, :blush])]
-}
+import ./helpers { two_jobs }
 
 fn put_up(edit play: Play, pigment: Pigment) {
   play.pour(pigment)

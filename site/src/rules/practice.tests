@@ -1,13 +1,12 @@
-import time
+import ./helpers { some_day }
 import ./rainbow { Rainbow }
 import ./shift { Shift }
 
 // Patches a round's first gap with a scoop of its paint.
 fn begin(edit practice: Practice, paint: PracticePaint, round: RoundNumber) {
   shift = Shift(Rainbow { series: :practice(paint), number: round }.jobs(), [[paint]])
-  day = time.Date.parse("2027-01-08") else panic("it's a real day")
   var logbook = practice.logbook(paint)
-  expect logbook.record(round, shift, day)
+  expect logbook.record(round, shift, some_day())
   practice.set_logbook(paint, logbook)
 }
 

@@ -1,8 +1,4 @@
-import ./helpers { green_job }
-
-fn two_jobs() -> List<Job> {
-  [green_job(), Job(:red, [:poppy, :blush], [:poppy, :poppy, :blush])]
-}
+import ./helpers { two_jobs }
 
 test "a bucket shows its color only once it has been committed" {
   var shift = Shift(two_jobs())
