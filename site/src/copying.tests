@@ -1,5 +1,7 @@
 import test_tabs { BrowserTab }
-import ./helpers { heading, open_still, patch_lazily, patch_with, plum_round, pour, press_all, todays_number }
+import ./helpers {
+  heading, open_still, patch_lazily, patch_with, plum_round, pour, press_all, todays_number,
+}
 
 with test_tabs
 

@@ -7,6 +7,19 @@ import ./helpers {
 
 with test_tabs
 
+test "a logbook that's been damaged is passed over" {
+  set_time_limit(2m)
+  tab = open_still()
+  patch_lazily(tab, 1)
+  text = tab.stored(:unsent, "logbook") else ""
+  expect text.contains(`["lime"]`)
+  for damaged in [text.replace("lime", "soot"), text.replace(`["lime"]`, "[]"), "rain"] {
+    tab.store(:unsent, "logbook", damaged)
+    tab.reload()
+    expect tab.is_visible("Gap 1 of 7")
+  }
+}
+
 test "one unreadable entry loses only its own storm, and the player is told" {
   set_time_limit(2m)
   tab = open_still()

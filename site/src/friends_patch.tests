@@ -1,5 +1,9 @@
 import test_tabs { BrowserTab, css, wait }
-import ./helpers { heading, is_painted, open_still, patch_lazily, patch_with, plum_round, pour, press_all, storm_in, todays_number }
+import ./helpers {
+  heading, is_painted, open_still, patch_lazily, patch_with, plum_round, pour, press_all, storm_in,
+  todays_number,
+}
+import ./phone { Phone }
 
 with test_tabs
 
@@ -189,4 +193,32 @@ test "a patch needs a storm or a round of its own, and isn't taken for one of to
       expect storm_in(tab) == todays_number()
     }
   }
+}
+
+test "the longest card can be read and closed without scrolling, and a link can be copied" {
+  set_time_limit(5m)
+  (width, height) = each((390, 844), (667, 375), (320, 640), (640, 300))
+  phone = Phone { width, height }
+  tab = phone.open(true)
+  patch_lazily(tab, 7)
+  tab.visit("/?storm=1&gap=7&patch=4cloud-1soot-1blush-5bluebell-5mallard")
+  wait(1s)
+  expect tab.texts(css("dialog :is(h3, p, strong)")) == [
+    "The blue gap",
+    "4 Cloud White + 1 Soot Black + 1 Blush Pink + 5 Bluebell Blue + 5 Mallard Green",
+    "18% · An eyesore",
+  ]
+  expect is_painted(tab, "dialog .patch", "57, 106, 125")
+  expect is_painted(tab, "dialog .target", "54, 156, 199")
+  expect not tab.overflows_horizontally(css("html, dialog"))
+  phone.expect_together(tab, ["dialog :is(h2, .target, h3, p, strong, footer button)"])
+  expect tab.bounding_box("Close").height >= 44.0
+  tab.tap("Close")
+
+  wait(1s)
+  tab.tap("Blue, 62%")
+  wait(1s)
+  tab.tap("Copy link")
+  expect (tab.copied() else "").ends_with("/?storm=1&gap=7&patch=1mallard")
+  expect not tab.overflows_horizontally(css("html"))
 }

@@ -1,8 +1,48 @@
 // A tab whose gap is patched elsewhere says so.
 import test_tabs { css, wait }
-import ./helpers { copies_of, heading, open_still, overruled_message, plum_round, pour, press_all, save_unheard, saved_lime, saved_round }
+import ./helpers {
+  copies_of, heading, open_still, overruled_message, plum_round, pour, press_all, save_unheard,
+  saved_lime, saved_round,
+}
 
 with test_tabs
+
+test "a second tab keeps up, so a gap can't be guessed at twice" {
+  set_time_limit(2m)
+  first = open_still()
+  second = open_still()
+  pour(second, "Puddle Blue")
+  pour(first, "Lime Green")
+  first.click("Commit and stir")
+  wait(100ms)
+  expect first.is_visible("66% · The seam shows") and second.is_visible("66% · The seam shows")
+  second.click("Next gap")
+  expect second.is_visible("Gap 2 of 7") and second.texts(css("output")) == ["0", "0", "0"]
+}
+
+test "a tab that slept through another's patch can't replace it, and shows no second score" {
+  set_time_limit(2m)
+  tab = open_still()
+  pour(tab, "Puddle Blue", 3)
+  pour(tab, "Lime Green")
+  tab.store(:unsent, "logbook", saved_lime, is_heard: false)
+  expect tab.is_visible("Gap 1 of 7")
+  always(() => not tab.is_visible("100% · A perfect match"), () => tab.click("Commit and stir"))
+  expect tab.is_visible("Gap 2 of 7") and tab.stored(:unsent, "logbook") == saved_lime
+  press_all(tab, "3s")
+  expect tab.is_visible("Your average is 76%.")
+}
+
+test "two tabs on different storms keep each other's patches" {
+  set_time_limit(2m)
+  tab = open_still("/?storm=2")
+  tab.store(:unsent, "logbook", saved_lime, is_heard: false)
+  press_all(tab, "1sn")
+  for storm in [1, 2] {
+    tab.visit("/?storm={storm}")
+    expect tab.is_visible("Gap 2 of 7")
+  }
+}
 
 test "a perfect recipe gives way to another tab's patch, and the player is told" {
   set_time_limit(2m)
@@ -92,6 +132,38 @@ test "of two tabs that commit at the same moment, the one whose patch is lost sa
   press_all(tab, "1s")
   tab.store(:unsent, "logbook", saved_lime)
   expect tab.is_visible(overruled_message) and heading(tab) == "Gap 2 of 7"
+}
+
+test "of two tabs on a round, the first guess stands, and the other tab is told" {
+  set_time_limit(2m)
+  is_heard = each(true, false)
+  first = open_still(plum_round, browser: if is_heard { "tab" } else { "awake" })
+  second = open_still(plum_round)
+  press_all(second, "11113")
+  press_all(first, "3s")
+  if not is_heard {
+    second.store(:unsent, "practice", first.stored(:unsent, "practice"), is_heard: false)
+    always(() => not heading(second).contains("100%"), () => second.press("s"))
+  }
+
+  wait(100ms)
+  expect second.is_visible(overruled_message)
+  expect heading(second).starts_with("48%")
+  expect second.stored(:unsent, "practice") == first.stored(:unsent, "practice")
+}
+
+test "tabs on a storm and on two paints' rounds of the same number leave each other alone" {
+  set_time_limit(3m)
+  tabs = ["/?storm=1", plum_round, "/?practice=lime&round=1"].map(address => open_still(address))
+  for key in ["1", "s", "n"] {
+    for tab in tabs { tab.press(key) }
+  }
+
+  for tab in tabs {
+    expect heading(tab).starts_with("Gap 2") and tab.count(css(".toast")) == 0
+    tab.reload()
+    expect heading(tab).starts_with("Gap 2")
+  }
 }
 
 // After a crash, the first tab to open puts back what was lost, and the others hear each key.

@@ -1,7 +1,10 @@
 // A practice round is played as a storm is. Plum Purple's round 1 has a violet, a green and an
 // indigo, and one scoop of Plum Purple in each scores 48, 0 and 49.
-import test_tabs { css, open_tab, wait }
-import ./helpers { color_in, heading, logbook_cells, open_still, overruled_message, patch_lazily, patch_with, plum_round, press_all, rainbow_color, storm_in, subtitle, todays_number, unsaved_message, wait_for_a_frame }
+import test_tabs { css, open_tab }
+import ./helpers {
+  color_in, heading, logbook_cells, open_still, patch_lazily, patch_with, plum_round, press_all,
+  rainbow_color, storm_in, subtitle, todays_number, wait_for_a_frame,
+}
 
 with test_tabs
 
@@ -13,10 +16,8 @@ test "a link gives everyone the same round, and finishing it touches no other ra
   for (gap, recipe) in [(1, "1222s"), (2, "1123s"), (3, "111114s")] {
     wait_for_a_frame()
     expect heading(tab) == "Gap {gap} of 3" and tab.screen() == friend.screen()
-    expect color_in(tab, css("#mat"), 0.05, 0.9)
-      == ["#da3862", "#3955ae", "#0084cb"][gap - 1]
-    expect color_in(friend, css("#mat"), 0.05, 0.9)
-      == color_in(tab, css("#mat"), 0.05, 0.9)
+    expect color_in(tab, css("#mat"), 0.05, 0.9) == ["#da3862", "#3955ae", "#0084cb"][gap - 1]
+    expect color_in(friend, css("#mat"), 0.05, 0.9) == color_in(tab, css("#mat"), 0.05, 0.9)
     press_all(tab, "{recipe}n")
     press_all(friend, "1sn")
   }
@@ -26,22 +27,6 @@ test "a link gives everyone the same round, and finishing it touches no other ra
   expect heading(tab) == "Gap 1 of 7"
   tab.visit("/?practice=plum&round=3")
   expect heading(tab) == "Gap 1 of 3"
-}
-
-test "a valid storm outranks a round, and a bad paint or round opens today's storm" {
-  set_time_limit(3m)
-  tab = open_still("/?storm=1&practice=plum&round=2")
-  expect subtitle(tab) == "After Storm Barnaby, No. 1"
-  tab.visit("/?storm=0&practice=plum&round=999999")
-  expect subtitle(tab) == "Practicing Plum Purple, round 999999"
-  for query in [
-    "practice=soot&round=1", "practice=teal&round=1", "practice=Plum&round=1", "round=1",
-    "practice=plum&round=0", "practice=plum&round=1000000", "practice=plum&round=x",
-    "practice=plum",
-  ] {
-    tab.visit("/?{query}")
-    expect storm_in(tab) == todays_number()
-  }
 }
 
 test "a round has three gaps, and the other four bands are whole" {
@@ -108,48 +93,4 @@ test "a reload during a round's stirring gives no second guess, and tinkering ch
   expect tab.is_visible("This would score 100%.")
   tab.reload()
   expect heading(tab).starts_with("48%")
-}
-
-test "of two tabs on a round, the first guess stands, and the other tab is told" {
-  set_time_limit(2m)
-  is_heard = each(true, false)
-  first = open_still(plum_round, browser: if is_heard { "tab" } else { "awake" })
-  second = open_still(plum_round)
-  press_all(second, "11113")
-  press_all(first, "3s")
-  if not is_heard {
-    second.store(:unsent, "practice", first.stored(:unsent, "practice"), is_heard: false)
-    always(() => not heading(second).contains("100%"), () => second.press("s"))
-  }
-
-  wait(100ms)
-  expect second.is_visible(overruled_message)
-  expect heading(second).starts_with("48%")
-  expect second.stored(:unsent, "practice") == first.stored(:unsent, "practice")
-}
-
-test "tabs on a storm and on two paints' rounds of the same number leave each other alone" {
-  set_time_limit(3m)
-  tabs = ["/?storm=1", plum_round, "/?practice=lime&round=1"].map(address => open_still(address))
-  for key in ["1", "s", "n"] {
-    for tab in tabs { tab.press(key) }
-  }
-
-  for tab in tabs {
-    expect heading(tab).starts_with("Gap 2") and tab.count(css(".toast")) == 0
-    tab.reload()
-    expect heading(tab).starts_with("Gap 2")
-  }
-}
-
-test "a round's patch that couldn't be saved gets a warning, and is saved with the next one" {
-  set_time_limit(2m)
-  tab = open_still(plum_round)
-  tab.set_storage_full(true)
-  press_all(tab, "3sn")
-  expect tab.is_visible(unsaved_message)
-  tab.set_storage_full(false)
-  press_all(tab, "3sn")
-  tab.reload()
-  expect heading(tab) == "Gap 3 of 3"
 }

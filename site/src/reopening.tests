@@ -1,8 +1,43 @@
 // A storm reopens where it was left.
 import test_tabs { BrowserTab, css, open_tab, wait }
-import ./helpers { damaged_logbook_message, heading, open_still, patch_lazily, pour, press_all, rainbow_color, save_unheard, saved_lime, wait_for_a_frame }
+import ./helpers {
+  heading, open_still, patch_lazily, pour, press_all, rainbow_color, save_unheard, saved_lime,
+  wait_for_a_frame,
+}
 
 with test_tabs
+
+test "a reload keeps the patches that are up" {
+  set_time_limit(2m)
+  tab = open_still()
+  patch_lazily(tab, 2)
+  tab.reload()
+  expect tab.is_visible("Gap 3 of 7")
+  pour(tab, "Plum Purple")
+  tab.click("Commit and stir")
+  expect tab.is_visible("Your average is 64%.")
+}
+
+test "a reload empties a bucket that hasn't been committed, and doesn't use up the guess" {
+  tab = open_still()
+  pour(tab, "Lime Green")
+  tab.reload()
+  expect tab.is_visible("Gap 1 of 7") and tab.texts(css("output")) == ["0", "0"]
+}
+
+test "a reload in the middle of the stirring doesn't give a second guess" {
+  tab = open_tab("/?storm=1")
+  tab.set_frame_rate(4)
+  pour(tab, "Lime Green")
+  tab.click("Commit and stir")
+  wait(1s)
+  expect tab.is_visible("Stirring…")
+  tab.reload()
+  press_all(tab, "1s")
+  expect tab.is_visible("66% · The seam shows")
+  tab.click("Next gap")
+  expect tab.is_visible("Gap 2 of 7")
+}
 
 fn expect_the_lime_report(tab: BrowserTab) {
   expect heading(tab) == "66% · The seam shows"
@@ -95,14 +130,6 @@ test "wherever a storm is left, every way back leads to the same bench" {
   }
 
   expect heading(tab).starts_with("The rainbow is whole")
-}
-
-test "a patch from before reports were saved counts as moved on from" {
-  tab = open_still()
-  tab.store(:unsent, "logbook", saved_lime)
-  tab.reload()
-  expect heading(tab) == "Gap 2 of 7"
-    and not tab.is_visible(damaged_logbook_message)
 }
 
 test "moving on a day later changes neither the patch nor the day played" {

@@ -1,7 +1,6 @@
-// A phone that's held sideways, and the paint book and a friend's patch on one that's held either
-// way.
+// A phone that's held sideways.
 import test_tabs { BrowserTab, css, wait }
-import ./helpers { heading, is_painted, patch_lazily, patch_two_storms, press_all, rainbow_color, saved_round, wait_for_a_frame }
+import ./helpers { heading, patch_lazily, press_all, rainbow_color, wait_for_a_frame }
 import ./phone { Phone }
 
 with test_tabs
@@ -83,58 +82,4 @@ test "every screen of a round fits as a storm's does" {
   }
 
   phone.expect_together(tab, ["#scene", "h2", ".sample", ".panel footer > *"])
-}
-
-test "the book's button is clear of the title, and the book never scrolls sideways" {
-  set_time_limit(5m)
-  (width, height) = each((390, 844), (667, 375), (320, 640))
-  phone = Phone { width, height }
-  tab = phone.open(true)
-  patch_two_storms(tab)
-  tab.store(:unsent, "practice", saved_round(999_999, ["plum", "plum", "plum"]))
-  phone.expect_together(tab, ["hgroup", ".tools button"])
-  tab.tap("Paint book")
-  expect tab.count(css(".paints td")) == 16 * 4
-  for next in ["Cloud White", "All paints", "Plum Purple", "Close"] {
-    expect not tab.overflows_horizontally(css("html, dialog, .paints, dialog :is(td, li, dd)"))
-    book = tab.bounding_box(css("dialog"))
-    for box in tab.bounding_boxes(css("dialog :is(td, li, button)")) {
-      expect 0.0 <= book.x <= box.x and box.x + box.width <= book.x + book.width <= F64(width)
-    }
-
-    tab.scroll_by(css("dialog"), 0.0, 2000.0)
-    wait(1s)
-    phone.expect_together(tab, ["dialog h2", "dialog header button"])
-    tab.tap(next)
-  }
-
-  expect tab.count(css("dialog")) == 0
-}
-
-test "the longest card can be read and closed without scrolling, and a link can be copied" {
-  set_time_limit(5m)
-  (width, height) = each((390, 844), (667, 375), (320, 640), (640, 300))
-  phone = Phone { width, height }
-  tab = phone.open(true)
-  patch_lazily(tab, 7)
-  tab.visit("/?storm=1&gap=7&patch=4cloud-1soot-1blush-5bluebell-5mallard")
-  wait(1s)
-  expect tab.texts(css("dialog :is(h3, p, strong)")) == [
-    "The blue gap",
-    "4 Cloud White + 1 Soot Black + 1 Blush Pink + 5 Bluebell Blue + 5 Mallard Green",
-    "18% · An eyesore",
-  ]
-  expect is_painted(tab, "dialog .patch", "57, 106, 125")
-  expect is_painted(tab, "dialog .target", "54, 156, 199")
-  expect not tab.overflows_horizontally(css("html, dialog"))
-  phone.expect_together(tab, ["dialog :is(h2, .target, h3, p, strong, footer button)"])
-  expect tab.bounding_box("Close").height >= 44.0
-  tab.tap("Close")
-
-  wait(1s)
-  tab.tap("Blue, 62%")
-  wait(1s)
-  tab.tap("Copy link")
-  expect (tab.copied() else "").ends_with("/?storm=1&gap=7&patch=1mallard")
-  expect not tab.overflows_horizontally(css("html"))
 }

@@ -1,6 +1,6 @@
-// On an upright phone, the rainbow comes into sight when there's something new on it.
+// A phone that's held upright, where the rainbow comes into sight when there's something new on it.
 import test_tabs { BrowserTab, css, wait }
-import ./helpers { heading, patch_lazily, plum_round }
+import ./helpers { heading, open_still, patch_lazily, plum_round }
 import ./phone { Phone }
 
 with test_tabs
@@ -8,6 +8,23 @@ with test_tabs
 fn scroll_down(tab: BrowserTab) {
   tab.scroll_by(css(".panel h2"), 0.0, 2000.0)
   wait(1s)
+}
+
+test "every screen fits a phone, and the cans stay put as they're poured" {
+  set_time_limit(2m)
+  tab = open_still()
+  tab.resize(360, 740)
+  patch_lazily(tab, 6)
+  before = tab.bounding_box("Pour Cloud White")
+  tab.press("1")
+  expect tab.bounding_box("Pour Cloud White") == before
+  for key in ["2", "s", "t", "n"] {
+    tab.press(key)
+    expect not tab.overflows_horizontally(css("html"))
+  }
+
+  tab.click("Logbook")
+  expect not tab.overflows_horizontally(css("dialog"))
 }
 
 test "the whole arch is in sight as the patch is painted, and then so is its score" {

@@ -1,5 +1,7 @@
 import test_tabs { css }
-import ../helpers { is_painted, open_still, patch_lazily, rainbow_color, subtitle, wait_for_a_frame }
+import ../helpers {
+  is_painted, open_still, patch_lazily, rainbow_color, subtitle, wait_for_a_frame,
+}
 
 with test_tabs
 

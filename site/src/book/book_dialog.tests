@@ -1,5 +1,9 @@
 import test_tabs { BrowserTab, css, open_tab, wait }
-import ../helpers { heading, is_painted, open_still, patch_lazily, pour, press_all, saved_lime }
+import ../helpers {
+  heading, is_painted, open_still, patch_lazily, patch_two_storms, pour, press_all, saved_lime,
+  saved_round,
+}
+import ../phone { Phone }
 
 with test_tabs
 
@@ -104,4 +108,30 @@ test "an overruled guess doesn't count, and the patch that stands does" {
   tab.click("Paint book")
   expect totals(tab) == "1 patch, 0 perfect, 34 points lost"
     and paints(tab).has("Puddle Blue 0 0 0")
+}
+
+test "the book's button is clear of the title, and the book never scrolls sideways" {
+  set_time_limit(5m)
+  (width, height) = each((390, 844), (667, 375), (320, 640))
+  phone = Phone { width, height }
+  tab = phone.open(true)
+  patch_two_storms(tab)
+  tab.store(:unsent, "practice", saved_round(999_999, ["plum", "plum", "plum"]))
+  phone.expect_together(tab, ["hgroup", ".tools button"])
+  tab.tap("Paint book")
+  expect tab.count(css(".paints td")) == 16 * 4
+  for next in ["Cloud White", "All paints", "Plum Purple", "Close"] {
+    expect not tab.overflows_horizontally(css("html, dialog, .paints, dialog :is(td, li, dd)"))
+    book = tab.bounding_box(css("dialog"))
+    for box in tab.bounding_boxes(css("dialog :is(td, li, button)")) {
+      expect 0.0 <= book.x <= box.x and box.x + box.width <= book.x + book.width <= F64(width)
+    }
+
+    tab.scroll_by(css("dialog"), 0.0, 2000.0)
+    wait(1s)
+    phone.expect_together(tab, ["dialog h2", "dialog header button"])
+    tab.tap(next)
+  }
+
+  expect tab.count(css("dialog")) == 0
 }

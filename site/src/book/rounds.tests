@@ -1,5 +1,8 @@
 import test_tabs { BrowserTab, css, open_tab, wait }
-import ../helpers { heading, logbook_cells, open_still, patch_lazily, patch_with, plum_round, pour, press_all, saved_round }
+import ../helpers {
+  heading, logbook_cells, open_still, patch_lazily, patch_with, plum_round, pour, press_all,
+  saved_round,
+}
 
 with test_tabs
 

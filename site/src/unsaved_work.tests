@@ -1,7 +1,10 @@
 // A patch that's committed is saved, or the player is told that it isn't.
 import random
 import test_tabs { BrowserTab, css, wait }
-import ./helpers { copies_of, heading, listed, open_still, open_storm_and_round, overruled_message, patch_with, plum_round, pour, press_all, saved_lime, switch_rainbow, unsaved_message }
+import ./helpers {
+  copies_of, heading, listed, open_still, open_storm_and_round, overruled_message, patch_lazily,
+  patch_with, plum_round, pour, press_all, saved_lime, switch_rainbow, unsaved_message,
+}
 
 with test_tabs
 
@@ -13,6 +16,47 @@ fn commit(tab: BrowserTab, paint: Str) {
 fn dismiss(tab: BrowserTab) {
   tab.click("Dismiss")
   expect copies_of(tab, unsaved_message) == 0
+}
+
+test "if nothing can be saved the player is told and goes on, and only a reload gives another guess" {
+  set_time_limit(2m)
+  tab = open_still()
+  tab.set_storage_full(true)
+  patch_lazily(tab, 1)
+  expect tab.is_visible(unsaved_message)
+  commit(tab, "Apricot Orange")
+  tab.click("Next gap")
+  expect tab.is_visible("Gap 3 of 7")
+  tab.click("Logbook")
+  tab.click("Another storm")
+  tab.back()
+  expect tab.is_visible("Gap 3 of 7")
+  tab.reload()
+  expect tab.is_visible("Gap 1 of 7")
+}
+
+test "a patch that couldn't be saved is saved with the next one" {
+  set_time_limit(2m)
+  tab = open_still()
+  tab.set_storage_full(true)
+  patch_lazily(tab, 1)
+  tab.set_storage_full(false)
+  press_all(tab, "3s")
+  tab.reload()
+  tab.click("Next gap")
+  expect tab.is_visible("Gap 3 of 7")
+}
+
+test "a round's patch that couldn't be saved gets a warning, and is saved with the next one" {
+  set_time_limit(2m)
+  tab = open_still(plum_round)
+  tab.set_storage_full(true)
+  press_all(tab, "3sn")
+  expect tab.is_visible(unsaved_message)
+  tab.set_storage_full(false)
+  press_all(tab, "3sn")
+  tab.reload()
+  expect heading(tab) == "Gap 3 of 3"
 }
 
 test "a dismissed warning comes back with the next commit that isn't saved, and never twice" {

@@ -1,7 +1,8 @@
-// A tab at the plain address keeps its day's storm over a reload, while that's under way.
+// A tab at the plain address keeps its day's storm past midnight, and over a reload while it's
+// under way.
 import clock { FakeClock }
 import test_tabs { BrowserTab, css, wait }
-import ./helpers { heading, open_still, pour, press_all, storm_in }
+import ./helpers { heading, open_still, pour, press_all, storm_in, todays_number }
 
 // This is noon on 2027-01-09, the day of No. 20827.
 with test_tabs, Clock = FakeClock { ms: 1_799_496_000_000 }
@@ -10,6 +11,19 @@ fn sleep_a_day(tab: BrowserTab) {
   tab.hide()
   wait(24h)
   tab.show()
+}
+
+test "midnight doesn't take today's storm away, though the logbook leads to the new one" {
+  set_time_limit(2m)
+  tab = open_still("/")
+  today = todays_number()
+  tab.press("1")
+  sleep_a_day(tab)
+  tab.press("1")
+  expect storm_in(tab) == today and tab.is_visible("2 of 16 scoops")
+  tab.click("Logbook")
+  tab.click("Today's storm")
+  expect storm_in(tab) == today + 1
 }
 
 test "a reload after midnight keeps the storm that's under way, until its rainbow has been seen" {

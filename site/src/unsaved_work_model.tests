@@ -1,7 +1,9 @@
 // Two tabs play a storm and a round while the storage fills and empties, beside a plain model.
 import random
 import test_tabs { BrowserTab, css, wait }
-import ./helpers { open_storm_and_round, overruled_message, plum_round, press_all, switch_rainbow, unsaved_message }
+import ./helpers {
+  open_storm_and_round, overruled_message, plum_round, press_all, switch_rainbow, unsaved_message,
+}
 import ./rules/logbook
 import ./rules/mixing { Recipe }
 import ./rules/practice
