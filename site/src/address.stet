@@ -5,6 +5,7 @@ import router
 import time
 import ./rules/bands { Band }
 import ./rules/mixing { Recipe }
+import ./rules/numbering { RainbowNumber }
 import ./rules/patch_link { SentPatch, read_patch, spell }
 import ./rules/pigments { Pigment }
 import ./rules/rainbow { Rainbow }
@@ -65,7 +66,7 @@ pub fn drop_patch() {
   router.replace(rest else query_for(@rainbow))
 }
 
-fn number_in(text: Text?) -> StormNumber? { StormNumber.of(try (try text).to_int()) }
+fn number_in(text: Text?) -> RainbowNumber? { RainbowNumber.of(try (try text).to_int()) }
 
 // Each day's storm is numbered by the days since 1970, on the player's own calendar.
 fn todays_storm() -> StormNumber { StormNumber.of(local_time().ms() / 24h.ms()) else 1 }

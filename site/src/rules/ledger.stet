@@ -7,14 +7,14 @@ import ./judging { Score, average }
 import ./logbook { Entry, Logbook, is_patched }
 import ./mixing { Recipe, mix }
 import ./note { note_on }
+import ./numbering { RainbowNumber }
 import ./pigments { Pigment }
 import ./play { Play }
 import ./rainbow { Rainbow, Series }
-import ./storm { StormNumber }
 
 // One patch, as its report gave it.
 pub type Mark {
-  pub readonly number: StormNumber,
+  pub readonly number: RainbowNumber,
   pub readonly gap: Int,
   pub readonly band: Band,
   pub readonly target: Color,
@@ -27,7 +27,7 @@ pub type Mark {
   // A patch that loses points has one paint to charge them to, and that paint went into it.
   claim if @blamed is some(paint) { @score < 100 and @recipe.has(paint) } else { @score == 100 }
 
-fn mark_of(number: StormNumber, gap: Int, job: Job, recipe: Recipe) -> Mark {
+fn mark_of(number: RainbowNumber, gap: Int, job: Job, recipe: Recipe) -> Mark {
   claim result.number == number and result.gap == gap and result.recipe == recipe
   claim result.band == job.band and result.target == job.target and result.best == job.best()
   claim result.color == mix(recipe) and result.score == job.score(recipe)
@@ -50,7 +50,7 @@ fn mark_of(number: StormNumber, gap: Int, job: Job, recipe: Recipe) -> Mark {
 
 // One rainbow's marks, in order of play. It has a score once the player has seen it whole.
 pub type Sheet {
-  pub readonly number: StormNumber,
+  pub readonly number: RainbowNumber,
   pub readonly marks: List<Mark>,
   pub readonly score: Score?,
 }

@@ -1,7 +1,7 @@
 import ./logbook { salvage }
 import ./shift { Shift }
 
-fn storm(number: StormNumber) -> Rainbow { Rainbow { series: :storms, number } }
+fn storm(number: RainbowNumber) -> Rainbow { Rainbow { series: :storms, number } }
 
 fn logbook_of(number: Int, patches: Str, is_on_report: Bool = false) -> Logbook {
   salvage(

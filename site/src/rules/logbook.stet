@@ -1,18 +1,18 @@
-// The record of every storm that's been worked on, which is kept in the browser. Each paint's
-// practice has a Logbook too, and there a "storm" is one of its rounds.
+// The record of the rainbows in one series that have been worked on, each under its number. The
+// storms have a Logbook, and so does each paint's practice.
 import json { Json }
 import time
 import ./job { Job }
 import ./judging { Score }
 import ./mixing { Recipe }
+import ./numbering { RainbowNumber }
 import ./play { Play }
 import ./rainbow { Rainbow, Series }
 import ./shift { Shift, can_be_poured }
-import ./storm { StormNumber }
 
 pub data Entry {
   patches: List<Recipe>,
-  // This is kept so that a list of storms needn't make each one up again.
+  // This is kept so that a list of rainbows needn't make each one up again.
   average: Score,
   day: time.Date,
   // Whether the player has yet to move on from the latest patch.
@@ -21,13 +21,13 @@ pub data Entry {
 
 pub Entry is Json { omits_defaults = true }
 
-pub type Logbook { pub readonly entries: Map<StormNumber, Entry> }
+pub type Logbook { pub readonly entries: Map<RainbowNumber, Entry> }
 pub Logbook is Json
 
 pub fn Logbook.new() -> Logbook { Logbook { entries: Map() } }
 
-spec fn saved_patches(logbook: Logbook, storm: StormNumber) -> [Recipe] {
-  if logbook.entries.get(storm) is some(entry) { entry.patches } else { [] }
+spec fn saved_patches(logbook: Logbook, number: RainbowNumber) -> [Recipe] {
+  if logbook.entries.get(number) is some(entry) { entry.patches } else { [] }
 }
 
 // Whether a gap has a saved patch that counts. Neither it nor any before it may be damaged.
@@ -35,23 +35,23 @@ pub spec fn is_patched(saved: [Recipe], jobs: [Job], gap: Int) -> Bool {
   0 <= gap < min(saved.size, jobs.size) and every i in 0..=gap { can_be_poured(saved[i], jobs[i]) }
 }
 
-spec fn was_left_on_report(logbook: Logbook, storm: StormNumber, jobs: [Job]) -> Bool {
-  logbook.entries.get(storm) is some(entry)
+spec fn was_left_on_report(logbook: Logbook, number: RainbowNumber, jobs: [Job]) -> Bool {
+  logbook.entries.get(number) is some(entry)
     and entry.is_on_report
     and is_patched(entry.patches, jobs, entry.patches.size - 1)
 }
 
-// The storm, as it was left.
-pub fn Logbook.resume(self, storm: StormNumber, jobs: [Job]) -> Play {
+// The rainbow, as it was left.
+pub fn Logbook.resume(self, number: RainbowNumber, jobs: [Job]) -> Play {
   require not jobs.is_empty()
-  spec saved = saved_patches(self, storm)
+  spec saved = saved_patches(self, number)
   claim identical(result.shift.jobs[..], jobs)
   claim every gap in 0..jobs.size {
     (gap < result.shift.patches.size) == is_patched(saved, jobs, gap)
   }
 
   claim every gap, patch in result.shift.patches { patch == saved[gap] }
-  claim if was_left_on_report(self, storm, jobs) {
+  claim if was_left_on_report(self, number, jobs) {
     result.phase == :reviewing and result.shift.at == saved.size - 1
   } else if result.shift.is_finished() {
     result.phase == :finished
@@ -59,7 +59,7 @@ pub fn Logbook.resume(self, storm: StormNumber, jobs: [Job]) -> Play {
     result.phase == :pouring and result.shift.bucket.is_empty()
   }
 
-  entry = @entries.get(storm) else return Play(Shift(jobs))
+  entry = @entries.get(number) else return Play(Shift(jobs))
   entry.resume(jobs)
 }
 
@@ -103,44 +103,44 @@ fn begins_with(patches: [Recipe], first: [Recipe]) -> Bool {
 }
 
 // Whether there's a patch here that the shift lacks, as when it's being played in another tab too.
-fn Logbook.is_ahead_of(self, storm: StormNumber, shift: Shift) -> Bool {
-  claim result == any gap, patch in saved_patches(self, storm) {
-    is_patched(saved_patches(self, storm), shift.jobs, gap)
+fn Logbook.is_ahead_of(self, number: RainbowNumber, shift: Shift) -> Bool {
+  claim result == any gap, patch in saved_patches(self, number) {
+    is_patched(saved_patches(self, number), shift.jobs, gap)
       and not has_patch(shift.patches, gap, patch)
   }
 
-  not begins_with(shift.patches, @resume(storm, shift.jobs).shift.patches)
+  not begins_with(shift.patches, @resume(number, shift.jobs).shift.patches)
 }
 
 // The first gap that has one patch here, and a different one in the shift.
-pub fn Logbook.first_clash(self, storm: StormNumber, shift: Shift) -> Int? {
-  first_difference(@resume(storm, shift.jobs).shift.patches, shift.patches)
+pub fn Logbook.first_clash(self, number: RainbowNumber, shift: Shift) -> Int? {
+  first_difference(@resume(number, shift.jobs).shift.patches, shift.patches)
 }
 
 // Enters a commit. The first patch to go up in a gap is the one that stays.
 pub fn Logbook.record(
   edit self,
-  storm: StormNumber,
+  number: RainbowNumber,
   shift: Shift,
   day: time.Date,
 ) -> ignorable Bool {
-  spec was = saved_patches(old self, storm)
+  spec was = saved_patches(old self, number)
   spec is_too_late =
-    is_patched(was, shift.jobs, shift.patches.size - 1) or (old self).is_ahead_of(storm, shift)
+    is_patched(was, shift.jobs, shift.patches.size - 1) or (old self).is_ahead_of(number, shift)
   claim every gap, patch in was {
-    if is_patched(was, shift.jobs, gap) { saved_patches(self, storm).get(gap) == patch }
+    if is_patched(was, shift.jobs, gap) { saved_patches(self, number).get(gap) == patch }
   }
 
   // Whatever a tab records, nobody comes back to find a gap open again, or patched differently.
-  claim @resume(storm, shift.jobs).shift.patches
-    .starts_with((old self).resume(storm, shift.jobs).shift.patches)
+  claim @resume(number, shift.jobs).shift.patches
+    .starts_with((old self).resume(number, shift.jobs).shift.patches)
 
   // Unless another tab got there first, even with the same recipe, all of the shift's are saved.
   claim result == (not shift.patches.is_empty() and not is_too_late)
   claim if not result {
     identical(self, old self)
   } else {
-    @entries.get(storm) is some(entry)
+    @entries.get(number) is some(entry)
       and entry.patches.size == shift.patches.size
       and entry.average == judging.average(shift.scores())
       and entry.day == day
@@ -152,56 +152,56 @@ pub fn Logbook.record(
 
   // Whoever leaves now comes back to this patch's report.
   claim if result {
-    @resume(storm, shift.jobs).phase == :reviewing
-      and @resume(storm, shift.jobs).shift.at == shift.patches.size - 1
+    @resume(number, shift.jobs).phase == :reviewing
+      and @resume(number, shift.jobs).shift.at == shift.patches.size - 1
   }
 
-  claim every other: StormNumber {
-    other == storm or @entries.get(other) == (old @entries).get(other)
+  claim every other: RainbowNumber {
+    other == number or @entries.get(other) == (old @entries).get(other)
   }
 
-  saved = @resume(storm, shift.jobs).shift.patches
+  saved = @resume(number, shift.jobs).shift.patches
   if saved.size >= shift.patches.size or not begins_with(shift.patches, saved) { return false }
   average = judging.average(shift.scores()) else return false
   patches = saved + shift.patches[saved.size..]
-  @entries[storm] = Entry { patches, average, day, is_on_report: true }
+  @entries[number] = Entry { patches, average, day, is_on_report: true }
   true
 }
 
 // Enters that the player has moved on from the shift's latest patch.
-pub fn Logbook.move_on(edit self, storm: StormNumber, shift: Shift) {
-  spec saved = saved_patches(old self, storm)
+pub fn Logbook.move_on(edit self, number: RainbowNumber, shift: Shift) {
+  spec saved = saved_patches(old self, number)
   spec is_latest = saved.size == shift.patches.size
     and every gap, patch in saved { has_patch(shift.patches, gap, patch) }
 
   // Nobody comes back to a bucket that they've moved on from, to try out the next gap's paints.
-  claim if is_latest { @resume(storm, shift.jobs).phase is :pouring | :finished }
+  claim if is_latest { @resume(number, shift.jobs).phase is :pouring | :finished }
 
   // A tab that's behind can't skip the report of a patch that it hasn't seen.
   claim if not is_latest { identical(self, old self) }
 
-  // No patch, average or day is changed, and nor is any other storm.
-  claim every number: StormNumber {
-    if number == storm and is_latest and (old @entries).get(storm) is some(was) {
-      @entries.get(storm) == Entry { ..was, is_on_report: false }
+  // No patch, average or day is changed, and nor is any other rainbow.
+  claim every any_number: RainbowNumber {
+    if any_number == number and is_latest and (old @entries).get(number) is some(was) {
+      @entries.get(number) == Entry { ..was, is_on_report: false }
     } else {
-      @entries.get(number) == (old @entries).get(number)
+      @entries.get(any_number) == (old @entries).get(any_number)
     }
   }
 
-  if edit @entries.get(storm) is some(entry) {
+  if edit @entries.get(number) is some(entry) {
     if entry.patches.size == shift.patches.size and begins_with(shift.patches, entry.patches) {
       entry.is_on_report = false
     }
   }
 }
 
-// What other tabs have done to a storm that's open in this one. They've `gone_on` from a patch
+// What other tabs have done to a rainbow that's open in this one. They've `gone_on` from a patch
 // that's up here, or `overruled` a guess that was being made here.
 pub type News = nothing | gone_on | overruled
 
-pub fn Logbook.news_for(self, storm: StormNumber, play: Play) -> News {
-  spec patches = saved_patches(self, storm)
+pub fn Logbook.news_for(self, number: RainbowNumber, play: Play) -> News {
+  spec patches = saved_patches(self, number)
   spec gap = play.shift.at
   spec is_beaten = is_patched(patches, play.shift.jobs, gap)
     and not has_patch(play.shift.patches, gap, patches[gap])
@@ -209,16 +209,16 @@ pub fn Logbook.news_for(self, storm: StormNumber, play: Play) -> News {
   // A guess is never dropped without a word, whether it's in the bucket or has just been committed.
   claim if is_beaten { result == :overruled }
   claim if play.phase == :pouring {
-    result == if @is_ahead_of(storm, play.shift) { :overruled } else { :nothing }
+    result == if @is_ahead_of(number, play.shift) { :overruled } else { :nothing }
   }
 
   // Only a new patch cuts the stirring short, or takes away a note that's being read again.
   claim if play.phase is :stirring | :painting or play.is_over {
-    (result != :nothing) == @is_ahead_of(storm, play.shift)
+    (result != :nothing) == @is_ahead_of(number, play.shift)
   }
 
-  saved = @resume(storm, play.shift.jobs)
-  if @is_ahead_of(storm, play.shift) {
+  saved = @resume(number, play.shift.jobs)
+  if @is_ahead_of(number, play.shift) {
     is_kept = play.shift.is_committed() and begins_with(saved.shift.patches, play.shift.patches)
     return if is_kept { :gone_on } else { :overruled }
   }
@@ -228,25 +228,26 @@ pub fn Logbook.news_for(self, storm: StormNumber, play: Play) -> News {
 }
 
 // A saved logbook, with its entries left unread.
-data Pages is Json { entries: List<json.RawJson> }
+data UnreadLogbook is Json { entries: List<json.RawJson> }
 
 // Reads a saved logbook an entry at a time, so that damage to one doesn't lose the others.
 pub fn salvage(text: Str) -> Logbook {
-  pages = json.try_decode<Pages>(text) else return Logbook()
-  readable = pages.entries.filter_map(page => json.try_decode<(StormNumber, Entry)>(page.text()))
-  bind(:storms, readable)
+  unread = json.try_decode<UnreadLogbook>(text) else return Logbook()
+  readable = unread.entries.filter_map(raw => json.try_decode<(RainbowNumber, Entry)>(raw.text()))
+  from_readable(:storms, readable)
 }
 
-pub fn bind(series: Series, readable: [(StormNumber, Entry)]) -> Logbook {
-  // No storm that can be read is lost, and none is made up.
-  claim every page in readable { result.entries.has(page.0) }
-  claim every storm, entry in result.entries { readable.has((storm, entry)) }
+// Makes a logbook of the entries that could be read from a save.
+pub fn from_readable(series: Series, readable: [(RainbowNumber, Entry)]) -> Logbook {
+  // No rainbow that can be read is lost, and none is made up.
+  claim every numbered in readable { result.entries.has(numbered.0) }
+  claim every number, entry in result.entries { readable.has((number, entry)) }
 
-  var entries = Map<StormNumber, Entry>()
-  for (storm, entry) in readable {
+  var entries = Map<RainbowNumber, Entry>()
+  for (number, entry) in readable {
     // If a number comes twice, one of the two has been damaged.
-    if not entries.has(storm) or could_belong_to(entry, Rainbow { series, number: storm }) {
-      entries[storm] = entry
+    if not entries.has(number) or could_belong_to(entry, Rainbow { series, number }) {
+      entries[number] = entry
     }
   }
 

@@ -1,6 +1,6 @@
 // The record of every round that's been worked on. It's kept in the browser, apart from the storms.
 import json { Json }
-import ./logbook { Entry, Logbook, bind }
+import ./logbook { Entry, Logbook, from_readable }
 import ./round { PracticePaint, RoundNumber }
 
 // A paint's rounds are entered in a Logbook, so all that's proved of a storm's entry holds for
@@ -68,8 +68,8 @@ fn sort_out(lines: [Line]) -> Practice {
     }
 
     if logbooks.has(line.paint) { continue }
-    pages = lines.filter(other => other.paint == line.paint).map(it => (it.round, it.entry))
-    logbooks[line.paint] = bind(:practice(line.paint), pages)
+    readable = lines.filter(other => other.paint == line.paint).map(it => (it.round, it.entry))
+    logbooks[line.paint] = from_readable(:practice(line.paint), readable)
   }
 
   Practice { logbooks }

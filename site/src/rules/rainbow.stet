@@ -1,12 +1,13 @@
 // Which rainbow is being patched: the one after a storm, or one in a paint's practice.
 import ./job { Job }
+import ./numbering { RainbowNumber }
 import ./round { PracticePaint, jobs_to_practice }
-import ./storm { StormNumber, jobs_after, name_of }
+import ./storm { jobs_after, name_of }
 
 // Each series is numbered by itself, and has a Logbook of its own.
 pub type Series = storms | practice(PracticePaint)
 
-pub data Rainbow { series: Series, number: StormNumber }
+pub data Rainbow { series: Series, number: RainbowNumber }
 
 pub fn Rainbow.title(self) -> Text {
   match @series {

@@ -4,14 +4,14 @@ import random { Rng }
 import ./bands { Band }
 import ./job { Job }
 import ./mixing { mix }
+import ./numbering { RainbowNumber }
 import ./pigments { Pigment }
-import ./storm { StormNumber, is_worth_setting, random_recipe }
+import ./storm { is_worth_setting, random_recipe }
 
 // No rainbow color uses Soot Black. Each of the others is needed in two bands at least.
 pub type PracticePaint = Pigment where it != :soot
 
-// Rounds are numbered as storms are, so a Logbook can hold either.
-pub type RoundNumber = StormNumber
+pub type RoundNumber = RainbowNumber
 
 pub fn jobs_to_practice(paint: PracticePaint, round: RoundNumber) -> List<Job> {
   // There are three gaps, in different bands.

@@ -3,9 +3,10 @@ import random { Rng }
 import ./bands { Band }
 import ./job { Job, longest_recipe }
 import ./mixing { Recipe, mix }
+import ./numbering { RainbowNumber }
 import ./pigments { Pigment }
 
-pub type StormNumber = Int where 1 <= it <= 999_999
+pub type StormNumber = RainbowNumber
 
 // How many paints a job's recipe has, and how many other cans are there to mislead.
 data Difficulty { paints: Int, spares: Int }

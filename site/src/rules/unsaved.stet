@@ -3,15 +3,15 @@
 import time
 import ./logbook { Logbook, has_patch }
 import ./mixing { Recipe }
+import ./numbering { RainbowNumber }
 import ./rainbow { Rainbow, Series }
 import ./shift { Shift }
-import ./storm { StormNumber }
 
 // A rainbow as this tab left it.
 data Draft { shift: Shift, day: time.Date, is_on_report: Bool }
 
 // The patches that someone would come back to, in the draft's rainbow.
-spec fn found_in(logbook: Logbook, number: StormNumber, draft: Draft) -> [Recipe] {
+spec fn found_in(logbook: Logbook, number: RainbowNumber, draft: Draft) -> [Recipe] {
   logbook.resume(number, draft.shift.jobs).shift.patches
 }
 
@@ -25,7 +25,7 @@ spec fn is_beaten_at(gap: Int, found: [Recipe], draft: Draft) -> Bool {
 }
 
 // Every saved patch stays. All of the draft's are there too, unless a different one was saved.
-spec fn is_merged(draft: Draft, number: StormNumber, saved: Logbook, merged: Logbook) -> Bool {
+spec fn is_merged(draft: Draft, number: RainbowNumber, saved: Logbook, merged: Logbook) -> Bool {
   (was, now) = (found_in(saved, number, draft), found_in(merged, number, draft))
   now.starts_with(was)
     and if any gap in 0..was.size { is_beaten_at(gap, was, draft) } {
@@ -35,9 +35,9 @@ spec fn is_merged(draft: Draft, number: StormNumber, saved: Logbook, merged: Log
     }
 }
 
-fn Draft.enter(self, edit logbook: Logbook, number: StormNumber) {
+fn Draft.enter(self, edit logbook: Logbook, number: RainbowNumber) {
   claim is_merged(self, number, old logbook, logbook)
-  claim every other: StormNumber {
+  claim every other: RainbowNumber {
     other == number or logbook.entries.get(other) == (old logbook).entries.get(other)
   }
 
@@ -56,7 +56,7 @@ pub fn Unsaved.series(self) -> Set<Series> { Set.of(@drafts.map((rainbow, _) => 
 
 // The logbook that the tab plays by, and tries to save.
 pub fn Unsaved.added_to(self, series: Series, take saved: Logbook) -> Logbook {
-  claim every number: StormNumber {
+  claim every number: RainbowNumber {
     if @drafts.get(Rainbow { series, number }) is some(draft) {
       is_merged(draft, number, saved, result)
     } else {
@@ -67,7 +67,7 @@ pub fn Unsaved.added_to(self, series: Series, take saved: Logbook) -> Logbook {
   spec before = saved
   var logbook = saved
   for rainbow, draft in @drafts {
-    invariant every number: StormNumber {
+    invariant every number: RainbowNumber {
       key = Rainbow { series, number }
       if @drafts.get(key) is some(entered) and not _rest.has(key) {
         is_merged(entered, number, before, logbook)
