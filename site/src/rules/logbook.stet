@@ -2,6 +2,7 @@
 // storms have a Logbook, and so does each paint's practice.
 import json { Json }
 import time
+import ./comparing { begins_with, first_difference, has_patch }
 import ./job { Job }
 import ./judging { Score }
 import ./mixing { Recipe }
@@ -9,6 +10,9 @@ import ./numbering { RainbowNumber }
 import ./play { Play }
 import ./rainbow { Rainbow, Series }
 import ./shift { Shift, can_be_poured }
+
+// These are parts, and not modules, so that they can use what's private here.
+part logbook_news, logbook_salvage
 
 pub data Entry {
   patches: List<Recipe>,
@@ -68,53 +72,6 @@ pub fn Entry.resume(self, jobs: [Job]) -> Play {
 
   is_on_report = @is_on_report and @patches.size <= jobs.size
   Play(Shift(jobs, @patches, is_on_report), is_on_report)
-}
-
-// The order of pouring never matters, so two patches with the same scoops are the same patch.
-pub spec fn has_patch(patches: [Recipe], gap: Int, patch: Recipe) -> Bool {
-  patches.get(gap) is some(own) and is_permutation(patch, own)
-}
-
-fn has_same_scoops(patch: Recipe, other: Recipe) -> Bool {
-  claim result == is_permutation(patch, other)
-
-  patch.sorted_by(scoop => Int(scoop)) == other.sorted_by(scoop => Int(scoop))
-}
-
-// The first gap that both have patched, and not alike.
-fn first_difference(patches: [Recipe], others: [Recipe]) -> Int? {
-  spec shared = min(patches.size, others.size)
-  claim every gap in 0..(result else shared) { has_patch(others, gap, patches[gap]) }
-  claim if result is some(gap) {
-    0 <= gap < shared and not has_patch(others, gap, patches[gap])
-  }
-
-  for gap in 0..min(patches.size, others.size) {
-    if not has_same_scoops(patches[gap], others[gap]) { return gap }
-  }
-
-  none
-}
-
-fn begins_with(patches: [Recipe], first: [Recipe]) -> Bool {
-  claim result == every gap, patch in first { has_patch(patches, gap, patch) }
-
-  first.size <= patches.size and first_difference(first, patches) is none
-}
-
-// Whether there's a patch here that the shift lacks, as when it's being played in another tab too.
-fn Logbook.is_ahead_of(self, number: RainbowNumber, shift: Shift) -> Bool {
-  claim result == any gap, patch in saved_patches(self, number) {
-    is_patched(saved_patches(self, number), shift.jobs, gap)
-      and not has_patch(shift.patches, gap, patch)
-  }
-
-  not begins_with(shift.patches, @resume(number, shift.jobs).shift.patches)
-}
-
-// The first gap that has one patch here, and a different one in the shift.
-pub fn Logbook.first_clash(self, number: RainbowNumber, shift: Shift) -> Int? {
-  first_difference(@resume(number, shift.jobs).shift.patches, shift.patches)
 }
 
 // Enters a commit. The first patch to go up in a gap is the one that stays.
@@ -195,68 +152,3 @@ pub fn Logbook.move_on(edit self, number: RainbowNumber, shift: Shift) {
     }
   }
 }
-
-// What other tabs have done to a rainbow that's open in this one. They've `gone_on` from a patch
-// that's up here, or `overruled` a guess that was being made here.
-pub type News = nothing | gone_on | overruled
-
-pub fn Logbook.news_for(self, number: RainbowNumber, play: Play) -> News {
-  spec patches = saved_patches(self, number)
-  spec gap = play.shift.at
-  spec is_beaten = is_patched(patches, play.shift.jobs, gap)
-    and not has_patch(play.shift.patches, gap, patches[gap])
-
-  // A guess is never dropped without a word, whether it's in the bucket or has just been committed.
-  claim if is_beaten { result == :overruled }
-  claim if play.phase == :pouring {
-    result == if @is_ahead_of(number, play.shift) { :overruled } else { :nothing }
-  }
-
-  // Only a new patch cuts the stirring short, or takes away a note that's being read again.
-  claim if play.phase is :stirring | :painting or play.is_over {
-    (result != :nothing) == @is_ahead_of(number, play.shift)
-  }
-
-  saved = @resume(number, play.shift.jobs)
-  if @is_ahead_of(number, play.shift) {
-    is_kept = play.shift.is_committed() and begins_with(saved.shift.patches, play.shift.patches)
-    return if is_kept { :gone_on } else { :overruled }
-  }
-
-  has_moved_on = saved.shift.patches.size == play.shift.patches.size and saved.phase != :reviewing
-  if has_moved_on and play.is_patch_up() and not play.is_over { :gone_on } else { :nothing }
-}
-
-// A saved logbook, with its entries left unread.
-data UnreadLogbook is Json { entries: List<json.RawJson> }
-
-// Reads a saved logbook an entry at a time, so that damage to one doesn't lose the others.
-pub fn salvage(text: Str) -> Logbook {
-  unread = json.try_decode<UnreadLogbook>(text) else return Logbook()
-  readable = unread.entries.filter_map(raw => json.try_decode<(RainbowNumber, Entry)>(raw.text()))
-  from_readable(:storms, readable)
-}
-
-// Makes a logbook of the entries that could be read from a save.
-pub fn from_readable(series: Series, readable: [(RainbowNumber, Entry)]) -> Logbook {
-  // No rainbow that can be read is lost, and none is made up.
-  claim every numbered in readable { result.entries.has(numbered.0) }
-  claim every number, entry in result.entries { readable.has((number, entry)) }
-
-  var entries = Map<RainbowNumber, Entry>()
-  for (number, entry) in readable {
-    // If a number comes twice, one of the two has been damaged.
-    if not entries.has(number) or could_belong_to(entry, Rainbow { series, number }) {
-      entries[number] = entry
-    }
-  }
-
-  Logbook { entries }
-}
-
-fn could_belong_to(entry: Entry, rainbow: Rainbow) -> Bool {
-  shift = Shift(rainbow.jobs(), entry.patches)
-  shift.patches == entry.patches and judging.average(shift.scores()) == entry.average
-}
-
-pub fn is_damaged(text: Str) -> Bool { json.try_decode<Logbook>(text) is none }

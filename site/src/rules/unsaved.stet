@@ -1,7 +1,8 @@
 // A tab's work that isn't in the browser's storage yet. It's kept apart from what's saved, and
 // entered afresh in the newest logbook, so it can't hide or replace another tab's.
 import time
-import ./logbook { Logbook, has_patch }
+import ./comparing { has_patch }
+import ./logbook { Logbook }
 import ./mixing { Recipe }
 import ./numbering { RainbowNumber }
 import ./rainbow { Rainbow, Series }
