@@ -1,8 +1,7 @@
 // The cans that are left on the truck, each with its count of scoops.
 import icons { Icon }
 import ../game
-import ../rules/advice { scoops_of }
-import ../rules/mixing { can_color }
+import ../rules/mixing { can_color, scoops_of }
 import ../rules/pigments { Pigment, Strength }
 import ../rules/shift { bucket_size }
 

@@ -3,9 +3,8 @@ import icons { Icon }
 import ../address
 import ../copying { copy_or_show }
 import ../game
-import ../rules/advice { scoops_of }
 import ../rules/judging { average, verdict }
-import ../rules/mixing { Recipe, can_color }
+import ../rules/mixing { Recipe, can_color, scoops_of }
 import ../rules/pigments { Pigment }
 import ../rules/results { Batch, results_of }
 import ./spectrum { Spectrum }

@@ -3,12 +3,8 @@ import colors { Color }
 import ./bands { shade_of }
 import ./job { Job }
 import ./judging { offset }
-import ./mixing { Recipe, has_larger_share, mix }
+import ./mixing { Recipe, has_larger_share, mix, scoops_of }
 import ./pigments { Pigment }
-
-pub fn scoops_of(recipe: [Pigment], pigment: Pigment) -> Int {
-  recipe.count(scoop => scoop == pigment)
-}
 
 // Positive if the pigment is a larger share of `recipe` than of `best`, and negative if it's a
 // smaller one. The shares are multiplied out, so that nothing is rounded.

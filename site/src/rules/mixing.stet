@@ -7,6 +7,13 @@ import ./pigments { Pigment, absorption_unit }
 // is only here to keep the sums from overflowing.
 pub type Recipe = List<Pigment> where 1 <= it.size <= 10_000
 
+// This is `count_of` for code that runs, since only a claim can call that.
+pub fn scoops_of(scoops: [Pigment], pigment: Pigment) -> Int {
+  claim result == scoops.count_of(pigment)
+
+  scoops.count(scoop => scoop == pigment)
+}
+
 // The light that a mixture absorbs, for each part that it scatters. This is all that the rest of
 // the mixing knows of a recipe. It's worked out in whole numbers, since a sum of floats would
 // change a little with the order of pouring.

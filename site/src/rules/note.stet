@@ -1,7 +1,7 @@
 // The foreman's note on a patch, in words.
-import ./advice { crowded_out, differences, scoops_of, underestimated }
+import ./advice { crowded_out, differences, underestimated }
 import ./job { Job }
-import ./mixing { Recipe, has_larger_share, mix, the_same_shares_make_the_same_color }
+import ./mixing { Recipe, has_larger_share, mix, scoops_of, the_same_shares_make_the_same_color }
 import ./pigments { Pigment }
 
 // `blamed` is the pigment that the headline names.

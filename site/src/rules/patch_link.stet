@@ -1,7 +1,6 @@
 // A patch as a link spells it, such as "2cloud-1plum".
-import ./advice { scoops_of }
 import ./job { Job }
-import ./mixing { Recipe }
+import ./mixing { Recipe, scoops_of }
 import ./pigments { Pigment }
 import ./shift { bucket_size, can_be_poured }
 

@@ -3,10 +3,10 @@
 import random { Rng }
 import ./bands { Band }
 import ./job { Job }
+import ./job_search { is_worth_setting, random_recipe }
 import ./mixing { mix }
 import ./numbering { RainbowNumber }
 import ./pigments { Pigment }
-import ./storm { is_worth_setting, random_recipe }
 
 // No rainbow color uses Soot Black. Each of the others is needed in two bands at least.
 pub type PracticePaint = Pigment where it != :soot
