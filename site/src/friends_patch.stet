@@ -33,7 +33,11 @@ pub view FriendsPatch() {
   claim never uses Storage.set
 
   if @card is some(card) {
-    <dialog.Dialog class="friend" aria-label="A friend's patch" on.close={address.drop_patch()}>
+    <dialog.Dialog
+      class="friend"
+      aria-label="A friend's patch"
+      on.close={address.drop_patch(game.rainbow)}
+    >
       <h2 tabindex="-1" autofocus>"A friend's patch"</h2>
       <div class="sent">
         <div
@@ -50,7 +54,9 @@ pub view FriendsPatch() {
           <strong>"{card.patch.score}% · {verdict(card.patch.score).label}"</strong>
         </div>
       </div>
-      <footer><button class="primary" on.click={address.drop_patch()}>"Close"</button></footer>
+      <footer>
+        <button class="primary" on.click={address.drop_patch(game.rainbow)}>"Close"</button>
+      </footer>
     </dialog.Dialog>
   }
 }

@@ -1,5 +1,7 @@
 // The rainbow that's on the bench, and what the player can do there.
 import ./address
+import ./calendar
+import ./days_storm
 import ./motion
 import ./other_tab
 import ./recovery
@@ -14,12 +16,15 @@ import ./unsaved_work
 // How long the stirring takes, and then the painting.
 const step_time = 1.4s
 
-pub var rainbow = address.rainbow
+// The rainbow that the address asks for.
+live asked_for = address.rainbow else days_storm.rainbow
+
+pub var rainbow = @asked_for
 pub var play = as_saved(@rainbow)
 var step_began = Clock.now()
 
 // The game turns to a new address a moment after it changes, and until then no rainbow is staying.
-pub live staying_on_bench: Rainbow? = if @rainbow == address.rainbow { @rainbow } else { none }
+pub live staying_on_bench: Rainbow? = if @rainbow == @asked_for { @rainbow } else { none }
 
 pub live shift = @play.shift
 pub live phase = @play.phase
@@ -29,7 +34,7 @@ pub live scores = @play.scores()
 
 // The address may change, or another tab may put up a patch or move on from one.
 task keep_up {
-  restart on address.rainbow, saves.storms, saves.rounds
+  restart on @asked_for, saves.storms, saves.rounds
 
   catch_up()
 }
@@ -38,7 +43,7 @@ pub fn catch_up() {
   unsaved_work.settle(@staying_on_bench)
   if @staying_on_bench is none {
     other_tab.withdraw_from_bench()
-    return start(address.rainbow)
+    return start(@asked_for)
   }
 
   news = unsaved_work.added_to_saved(@rainbow.series).news_for(@rainbow.number, @play)
@@ -59,14 +64,14 @@ fn as_saved(wanted: Rainbow) -> Play {
 // The recipe is saved before it's stirred, so a reload can't take it back.
 fn commit_and_save() -> Bool {
   if not @play.commit() { return false }
-  if not unsaved_work.save_commit(@rainbow, @shift, address.local_date()) {
+  if not unsaved_work.save_commit(@rainbow, @shift, calendar.today()) {
     other_tab.tell_of_patch(:bench)
     start(@rainbow)
     return false
   }
 
   other_tab.withdraw_from_bench()
-  address.keep(@rainbow)
+  days_storm.keep_after_commit_in(@rainbow)
   true
 }
 
@@ -108,7 +113,7 @@ pub fn review(index: Int) { @play.review(index) }
 pub fn move_on() {
   if not @play.move_on() { return }
   if @phase == :finished {
-    address.let_go(@rainbow)
+    days_storm.forget_after_finishing(@rainbow)
     motion.bring_rainbow_into_sight()
   }
 

@@ -6,10 +6,11 @@ import widgets/dialog
 import ./address
 import ./game
 import ./rules/bands { Band }
-import ./rules/storm { name_of }
+import ./rules/rainbow { Rainbow }
+import ./rules/storm { StormNumber, name_of }
 import ./unsaved_work
 
-data Line { number: Int, name: Text, day: time.Date, patched: Int, average: Int }
+data Line { number: StormNumber, name: Text, day: time.Date, patched: Int, average: Int }
 Line is fields.Fields
 
 pub view LogbookDialog(on.close) {
@@ -42,7 +43,10 @@ pub view LogbookDialog(on.close) {
     >
       view cell(line, field) {
         match field {
-          "name" => <a href="?storm={line.number}" on.click={on.close()}>{line.name}</a>
+          "name" => {
+            link = address.query_for(Rainbow.after_storm(line.number))
+            <a href={link} on.click={on.close()}>{line.name}</a>
+          }
           "patched" => "{line.patched} of {Band.all.size}"
           "average" => "{line.average}%"
           else => "{@table.cell_text(line, field)}"

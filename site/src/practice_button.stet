@@ -1,5 +1,4 @@
 // Opens a paint's lowest-numbered unfinished round.
-import router
 import ./address
 import ./marking
 import ./rules/progress { next_round }
@@ -14,7 +13,7 @@ pub view PracticeButton(paint: PracticePaint, on.open, children: view()) {
     run while @is_looking
 
     if next_round(await marking.sheets_of(:practice(paint))) is some(number) {
-      router.push(address.query_for(Rainbow { series: :practice(paint), number }))
+      address.go_to(Rainbow { series: :practice(paint), number })
       on.open()
     }
 

@@ -1,8 +1,6 @@
 import ./logbook { salvage }
 import ./shift { Shift }
 
-fn storm(number: RainbowNumber) -> Rainbow { Rainbow { series: :storms, number } }
-
 fn logbook_of(number: Int, patches: Str, is_on_report: Bool = false) -> Logbook {
   salvage(
     "\{\"entries\":[[{number},\{\"patches\":{patches},\"average\":50,\"day\":\"2027-01-08\",\"is_on_report\":{is_on_report}}]]}"
@@ -17,7 +15,12 @@ fn marked(series: Series, logbook: Logbook) -> Ledger {
 
 // The sheets, while some other storm is on the bench.
 fn sheets_of(ledger: Ledger, series: Series, logbook: Logbook) -> List<Sheet>? {
-  ledger.sheets(series, logbook, storm(99), Play(Shift(storm(99).jobs())))
+  ledger.sheets(
+    series,
+    logbook,
+    Rainbow.after_storm(99),
+    Play(Shift(Rainbow.after_storm(99).jobs())),
+  )
 }
 
 test "patches are marked up to the first that's damaged, and never from an earlier entry" {
@@ -43,7 +46,7 @@ test "a round has a score only once it's been seen whole, with no patch damaged"
 
 test "a patch has no mark until it's up, but a round's stirring holds back no storm's" {
   logbook = logbook_of(1, `[["lime"]]`)
-  on_bench = each(storm(1), Rainbow { series: :practice(:lime), number: 1 })
+  on_bench = each(Rainbow.after_storm(1), Rainbow { series: :practice(:lime), number: 1 })
   var play = Play(Shift(on_bench.jobs()))
   play.pour(:lime)
   play.commit()
@@ -54,5 +57,5 @@ test "a patch has no mark until it's up, but a round's stirring holds back no st
     play.finish_step()
   }
 
-  expect counts == if on_bench == storm(1) { [0, 0, 1] } else { [1, 1, 1] }
+  expect counts == if on_bench == Rainbow.after_storm(1) { [0, 0, 1] } else { [1, 1, 1] }
 }

@@ -2,12 +2,14 @@
 import ./job { Job }
 import ./numbering { RainbowNumber }
 import ./round { PracticePaint, jobs_to_practice }
-import ./storm { jobs_after, name_of }
+import ./storm { StormNumber, jobs_after, name_of }
 
 // Each series is numbered by itself, and has a Logbook of its own.
 pub type Series = storms | practice(PracticePaint)
 
 pub data Rainbow { series: Series, number: RainbowNumber }
+
+pub fn Rainbow.after_storm(number: StormNumber) -> Rainbow { Rainbow { series: :storms, number } }
 
 pub fn Rainbow.title(self) -> Text {
   match @series {
