@@ -104,9 +104,13 @@ main {
 }
 
 /* A phone that's held sideways has the sky and the mat beside the panel, and only the panel's middle
-   scrolls. The bench's own sheets have this query too. */
+   scrolls. This is the only place that says what counts as sideways. */
 @media (orientation: landscape) and (height <= 30rem) and (34rem <= width < 64rem) {
   :root { --sky-width: min(43vw, 96dvh) }
+
+  /* A media query can't be given a name, but a container can. So a view's own sheet asks
+     `@container sideways (width > 0)`, which only matches while this does. */
+  main { container: sideways / inline-size }
 
   /* The sky is as high as a rainbow of its width, with the header above that. */
   main {

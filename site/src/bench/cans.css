@@ -49,7 +49,7 @@ li { flex: 0 1 7.75rem; min-width: 0; margin: 0; display: grid; grid-template: 1
   .counter output { flex: 1; padding-right: 0.5rem; text-align: center }
 }
 
-@media (orientation: landscape) and (height <= 30rem) and (34rem <= width < 64rem) {
+@container sideways (width > 0) {
   .cans { gap: 0.2rem }
   .can svg { width: min(100%, 21dvh) }
   .can :is(.name, small) { font-size: 0.75rem }

@@ -13,7 +13,7 @@ figcaption {
 
 .is-dark figcaption { color: white }
 
-@media (orientation: landscape) and (height <= 30rem) and (34rem <= width < 64rem) {
+@container sideways (width > 0) {
   figure { min-height: 0; margin: 0.5rem 0 0.5rem 0.5rem }
   figcaption { inset: 0.6rem auto auto 0.75rem; font-size: 1.1rem }
 }

@@ -44,7 +44,7 @@ p span { white-space: nowrap }
   .findings { grid-template-columns: minmax(0, 1fr) }
 }
 
-@media (orientation: landscape) and (height <= 30rem) and (34rem <= width < 64rem) {
+@container sideways (width > 0) {
   .findings { grid-template: auto / repeat(2, minmax(0, 1fr)); gap: 0.6rem; padding: 0.25rem }
   .findings > :global(figure) { grid-column: span 2 }
   .recipe { grid-template-columns: 2rem minmax(0, 1fr); column-gap: 0.5rem }

@@ -43,7 +43,7 @@ li { margin: 0 }
   .target { height: 5.5rem }
 }
 
-@media (orientation: landscape) and (height <= 30rem) and (34rem <= width < 64rem) {
+@container sideways (width > 0) {
   ul { grid-template-columns: repeat(4, minmax(0, 1fr)); gap: 0.4rem; padding-top: 3px }
   .target { height: 16dvh }
   .patch { width: 11dvh }

@@ -7,7 +7,7 @@ strong { color: var(--ink); font-size: 1.3rem }
   .panel > footer p { flex-basis: 100% }
 }
 
-@media (orientation: landscape) and (height <= 30rem) and (34rem <= width < 64rem) {
+@container sideways (width > 0) {
   .trial { grid-template-columns: minmax(0, 1fr); gap: 0.5rem; align-self: start }
   .trial :global(figure svg) { height: 3rem }
   .panel > footer p { flex-basis: 3rem }
