@@ -7,5 +7,4 @@ button { min-height: 2.75rem }
 .sent { display: flex; flex-wrap: wrap; align-items: center; gap: 1rem }
 .sent > :last-child { flex: 2 1 13rem }
 
-.target { flex: 1 1 9rem; display: grid; place-items: center; height: 7rem; border-radius: 0.75rem }
-.patch { width: 4.5rem; aspect-ratio: 1; border-radius: 50% }
+.colors { --spot-width: 4.5rem; flex: 1 1 9rem; height: 7rem }

@@ -3,10 +3,11 @@ import router
 import widgets/dialog
 import widgets/toasts
 import ./address
-import ./bench/report { Scoops }
 import ./game
 import ./rules/judging { verdict }
 import ./rules/results { card_for }
+import ./scoops { Scoops }
+import ./spot { Spot }
 
 live sent = if game.staying_on_bench is not none { address.sent_patch } else { none }
 live card = if @sent is some(sent) { card_for(sent, game.play) } else { none }
@@ -40,14 +41,13 @@ pub view FriendsPatch() {
     >
       <h2 tabindex="-1" autofocus>"A friend's patch"</h2>
       <div class="sent">
-        <div
-          class="target"
+        <Spot
+          class="colors"
           role="img"
           aria-label="Their patch, on the {card.band.name} to match"
-          style.background-color="{card.target}"
-        >
-          <span class="patch" style.background-color="{card.patch.color}"></span>
-        </div>
+          patch={card.patch.color}
+          target={card.target}
+        />
         <div>
           <h3>"The {card.band.name} gap"</h3>
           <Scoops recipe={card.patch.recipe}/>

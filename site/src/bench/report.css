@@ -7,7 +7,6 @@
 
 h3 { margin: 0; font: 700 0.95rem/1.25 var(--font-sans) }
 p { margin: 0; font-size: 0.875rem; line-height: 1.35 }
-p span { white-space: nowrap }
 
 .recipes { display: grid; grid-auto-rows: 1fr }
 

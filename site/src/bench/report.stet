@@ -4,9 +4,9 @@ import ../address
 import ../copying { copy_or_show }
 import ../game
 import ../rules/judging { average, verdict }
-import ../rules/mixing { Recipe, can_color, scoops_of }
-import ../rules/pigments { Pigment }
+import ../rules/mixing { can_color }
 import ../rules/results { Batch, results_of }
+import ../scoops { Scoops }
 import ./spectrum { Spectrum }
 
 action copy_link() {
@@ -68,14 +68,4 @@ view RecipeCard(title: Str, batch: Batch, ...div) {
     </div>
     <Scoops recipe={recipe}/>
   </div>
-}
-
-// The paints are in the order that their cans stand in.
-pub view Scoops(recipe: Recipe) {
-  <p>
-    for i, can in Pigment.all.filter(paint => recipe.has(paint)) key i {
-      if i > 0 { " + " }
-      <span>"{scoops_of(recipe, can)} {can.label}"</span>
-    }
-  </p>
 }

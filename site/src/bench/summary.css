@@ -22,30 +22,21 @@ li { margin: 0 }
   text-align: center;
   line-height: 1.25;
 
-  &:hover .target { translate: 0 -3px }
+  &:hover .colors { translate: 0 -3px }
   strong { margin-top: 0.4rem; font-size: clamp(0.9rem, 2vw, 1.25rem) }
   small { color: var(--muted-foreground); font-size: clamp(0.7rem, 1.5vw, 0.85rem) }
 }
 
-.target {
-  display: grid;
-  place-items: center;
-  height: 7rem;
-  border-radius: 0.75rem;
-  transition: translate 120ms;
-}
-
-.patch { width: min(70%, 4.5rem); aspect-ratio: 1; border-radius: 50% }
+.colors { --spot-width: min(70%, 4.5rem); height: 7rem; transition: translate 120ms }
 
 @media (width < 34rem) {
   .panel > footer p { flex-basis: 100% }
   ul { grid-template-columns: repeat(4, minmax(0, 1fr)); gap: 0.75rem 0.5rem }
-  .target { height: 5.5rem }
+  .colors { height: 5.5rem }
 }
 
 @container sideways (width > 0) {
   ul { grid-template-columns: repeat(4, minmax(0, 1fr)); gap: 0.4rem; padding-top: 3px }
-  .target { height: 16dvh }
-  .patch { width: 11dvh }
+  .colors { --spot-width: 11dvh; height: 16dvh }
   .panel > .few + footer p { flex-basis: 100% }
 }

@@ -7,6 +7,7 @@ import ../practice_button { PracticeButton }
 import ../rules/bands { Band }
 import ../rules/judging { Verdict, average, verdict }
 import ../rules/storm { name_of }
+import ../spot { Spot }
 
 table reference(overall: Verdict) -> Str {
   :perfect   => "Nobody will believe that there was a storm."
@@ -74,7 +75,7 @@ pub view Summary() {
   </section>
 }
 
-// A spot of the patch, on a card of the target.
+// A patch, which can be pressed to read its note again.
 view Sample(index: Int) {
   score = game.scores.get(index) else return
   patch = game.shift.patch_color(index) else return
@@ -85,9 +86,7 @@ view Sample(index: Int) {
     aria-label="{job.band.label}, {score}%"
     on.click={game.review(index)}
   >
-    <span class="target" style.background-color="{job.target}">
-      <span class="patch" style.background-color="{patch}"></span>
-    </span>
+    <Spot class="colors" patch={patch} target={job.target}/>
     <strong>"{score}%"</strong>
     <small>{job.band.label}</small>
   </button>

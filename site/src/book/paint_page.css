@@ -11,8 +11,7 @@ ol { display: grid; gap: 0.75rem; margin: 0; padding: 0; list-style: none }
 
 li { display: grid; grid-template: auto 1fr / 5rem minmax(0, 1fr); gap: 0.2rem 0.8rem; margin: 0 }
 
-.target { grid-row: span 2; display: grid; place-items: center; min-height: 4.5rem; border-radius: 0.75rem }
-.patch { width: 2.75rem; aspect-ratio: 1; border-radius: 50% }
+.colors { --spot-width: 2.75rem; grid-row: span 2; min-height: 4.5rem }
 
 dl { display: grid; grid-template-columns: auto minmax(0, 1fr); align-content: start; gap: 0.1rem 0.6rem; margin: 0 }
 dt { margin: 0; color: var(--muted-foreground); font-size: 0.875rem; font-weight: 400; line-height: 1.35 }
@@ -20,5 +19,5 @@ dd { margin: 0 }
 
 @media (width < 34rem) {
   li { grid-template-columns: 3.75rem minmax(0, 1fr) }
-  .patch { width: 2.25rem }
+  .colors { --spot-width: 2.25rem }
 }

@@ -1,11 +1,12 @@
 // One paint's page in the book.
-import ../bench/report { Scoops }
 import ../rules/book { worst_patches }
 import ../rules/ledger { Mark, Sheet }
 import ../rules/mixing { can_color }
 import ../rules/pigments { Pigment }
+import ../rules/rainbow { Rainbow }
 import ../rules/round { PracticePaint }
-import ../rules/storm { name_of }
+import ../scoops { Scoops }
+import ../spot { Spot }
 import ./rounds { Rounds }
 
 // `on.open` is sent when a round has been opened.
@@ -34,13 +35,10 @@ pub view PaintPage(paint: Pigment, sheets: List<Sheet>, on.open) {
   }
 }
 
-// A spot of the patch on a card of the target, as at the end of a storm.
 view Patch(mark: Mark) {
   <li>
-    <span class="target" style.background-color="{mark.target}">
-      <span class="patch" style.background-color="{mark.color}"></span>
-    </span>
-    <h5>"{name_of(mark.number)}, No. {mark.number}, {mark.band.name}, {mark.score}%"</h5>
+    <Spot class="colors" patch={mark.color} target={mark.target}/>
+    <h5>"{Rainbow.after_storm(mark.number).title()}, {mark.band.name}, {mark.score}%"</h5>
     <dl>
       <dt>"Your patch"</dt>
       <dd><Scoops recipe={mark.recipe}/></dd>
