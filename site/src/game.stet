@@ -3,7 +3,6 @@ import ./address
 import ./calendar
 import ./days_storm
 import ./motion
-import ./other_tab
 import ./recovery
 import ./rules/judging { verdict }
 import ./rules/pigments { Pigment }
@@ -12,6 +11,9 @@ import ./rules/rainbow { Rainbow }
 import ./saves
 import ./sound
 import ./unsaved_work
+// Files start in the order of the imports. This comes last, so that its message lies over the
+// warning of a failed save when both come at once.
+import ./other_tab
 
 // How long the stirring takes, and then the painting.
 const step_time = 1.4s

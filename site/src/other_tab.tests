@@ -1,8 +1,8 @@
 // A tab whose gap is patched elsewhere says so.
 import test_tabs { css, wait }
 import ./helpers {
-  copies_of, heading, open_still, overruled_message, plum_round, pour, press_all, save_unheard,
-  saved_lime, saved_round,
+  copies_of, heading, open_still, open_storm_and_round, overruled_message, plum_round, pour,
+  press_all, save_unheard, saved_lime, saved_round, switch_rainbow, unsaved_message,
 }
 
 with test_tabs
@@ -203,4 +203,17 @@ test "a tab is quiet about a new patch just when it's under five seconds old, wi
   tab.store(:unsent, key, text)
   expect heading(tab).starts_with("Gap 2")
   expect tab.is_visible(overruled_message) == (age > 5s or press != :nothing)
+}
+
+test "a commit that's overruled while other work can't be saved has its message over the warning" {
+  set_time_limit(2m)
+  tab = open_storm_and_round()
+  tab.set_storage_full(true)
+  press_all(tab, "3s")
+  tab.click("Dismiss")
+  switch_rainbow(tab)
+  tab.store(:unsent, "logbook", saved_lime, is_heard: false)
+  press_all(tab, "1s")
+  [top, bottom] = tab.texts(css(".toast"))[..] else panic("there are two messages")
+  expect top.starts_with(overruled_message) and bottom.starts_with(unsaved_message)
 }
