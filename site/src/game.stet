@@ -11,6 +11,7 @@ import ./rules/rainbow { Rainbow }
 import ./saves
 import ./sound
 import ./unsaved_work
+
 // Files start in the order of the imports. This comes last, so that its message lies over the
 // warning of a failed save when both come at once.
 import ./other_tab
